@@ -1,0 +1,34 @@
+# Notes
+
+## Open questions
+- **May a mixed bundle cross regions?** SPEC.md pools by region, but lets only the final mixed
+  bundle be short. With several regions, both can hold only if what each region has left over is
+  pooled once more, so it is. If the post office forbids that, finish a mailing for each region.
+- **Can a label stand for several copies?** Here a label is one copy, and a subscriber who takes
+  three is pushed three times. Otherwise the rules could conflict: three labels of 4 copies don't
+  fit limits of 5 to 6.
+- **Should the last bundles be evened out even when none would be short?** Here they aren't, since
+  that would look further ahead than "just enough". With limits of 10 to 50, a route of 55 is tied
+  as 28 and 27, but one of 60 as 50 and 10.
+- **What is postal order?** Here it's by region, then town, then route, with the codes compared
+  byte by byte, as `strcmp` does. So `R10` comes before `R2`, and numbers need leading zeros.
+
+## Rules that must always hold
+1. Every label lands in exactly one bundle.
+2. No bundle exceeds the maximum, and none is empty.
+3. A route whose copies can be divided within the limits is never pooled.
+4. Only the final mixed bundle may fall below the minimum.
+5. A cover slip never sends a paper to the wrong place, or miscounts its bundle.
+6. A full bundle is held back only while tying it could leave an undersized leftover.
+
+## Other rules
+- A route that can't be divided still gets as many full bundles as it can fill. Only its last
+  labels, fewer than the minimum, are pooled. The same goes for a town's pool and a region's.
+- Bundles are as few as the limits allow. Those that are evened out differ by at most one copy, and
+  the larger come first.
+- Labels keep the order that they were pushed in, within a bundle and within a route, so a carrier's
+  walking order survives.
+- A pooled route may be split between bundles.
+- Codes mean nothing to the library. An empty one is a code like any other, and the same route code
+  in two towns names two routes, as the same town code in two regions names two towns.
+- Subscriber numbers aren't checked, and may repeat.
