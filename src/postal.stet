@@ -1,0 +1,32 @@
+// Labels, the places that they go to, and the bundles that they travel in.
+
+// A carrier route. Postal order compares the region, then the town, then the code, byte by byte.
+pub data Route { region: Text, town: Text, code: Text }
+
+pub Route is Ordered
+
+pub data Town { region: Text, code: Text }
+
+// One copy of the paper. `subscriber` is the caller's own key, and is handed back unchanged.
+pub data Label { subscriber: u64, route: Route }
+
+// Where a bundle is opened. A mixed bundle names its region, or none if it was pooled from what the
+// regions had left over.
+pub type Destination = route(Route) | town(Town) | mixed(Text?)
+
+// A cover slip. `number` is the bundle's place in printing order, counted from 1.
+pub data Slip { number: Int, destination: Destination, copies: Int }
+
+pub data Bundle { slip: Slip, labels: List<Label> }
+
+// Words the slip as one line, such as "Bundle 3: TOWN VT/05401, 12 copies".
+export fn Slip.line(self) -> Text {
+  heading = match @destination {
+    :route(route) => "ROUTE {route.region}/{route.town}/{route.code}"
+    :town(town) => "TOWN {town.region}/{town.code}"
+    :mixed(some(region)) => "MIXED {region}"
+    :mixed(none) => "MIXED"
+  }
+
+  "Bundle {@number}: {heading}, {@copies.with_noun("copy", "copies")}"
+}

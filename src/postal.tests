@@ -1,0 +1,22 @@
+fn line_for(destination: Destination, copies: Int) -> Text {
+  Slip { number: 3, destination, copies }.line()
+}
+
+test "a slip's line gives its number, its destination and its count" {
+  route = Route { region: "VT", town: "05401", code: "C002" }
+  town = Town { region: "VT", code: "05401" }
+  expect line_for(:route(route), 50) == "Bundle 3: ROUTE VT/05401/C002, 50 copies"
+  expect line_for(:town(town), 12) == "Bundle 3: TOWN VT/05401, 12 copies"
+  expect line_for(:mixed("VT"), 10) == "Bundle 3: MIXED VT, 10 copies"
+  expect line_for(:mixed(none), 1) == "Bundle 3: MIXED, 1 copy"
+}
+
+fn at(region: Str, town: Str, code: Str) -> Route { Route { region, town, code } }
+
+test "postal order goes by region, then town, then route, byte by byte" {
+  expect at("A", "Z", "Z") < at("B", "A", "A")
+  expect at("A", "A", "Z") < at("A", "B", "A")
+  expect at("A", "A", "R10") < at("A", "A", "R2")
+  expect at("A", "Z", "") < at("AB", "", "")
+  expect at("A", "Zug", "1") < at("A", "Écublens", "1")
+}
