@@ -1,0 +1,53 @@
+// Ties the labels that are waiting in a pool into numbered bundles.
+
+import ./postal { Bundle, Destination, Label, Slip }
+import ./sizing { Limits, Run }
+
+// The labels that are waiting for a bundle to one destination, oldest first.
+pub data Pool { destination: Destination, labels: Deque<Label> = Deque() }
+
+// The bench where every pool's bundles are tied, and stacked until the caller collects them.
+pub type Bench { pub readonly limits: Limits, stack: List<Bundle> = [], collected: Size = 0 }
+
+pub fn Bench.new(limits: Limits) -> Bench { Bench { limits } }
+
+// Ties every bundle that the pool is ready to give.
+pub fn Bench.tie_ready(edit self, edit pool: Pool, run: Run) {
+  while @limits.next_size(pool.labels.size, run) is some(copies) { @tie(edit pool, copies) }
+}
+
+// Ends the pool's run, and passes on to `wider` the labels that are too few for a bundle.
+pub fn Bench.close(edit self, edit pool: Pool, edit wider: Pool) {
+  @tie_ready(edit pool, :ended)
+  while pool.labels.pop_front() is some(label) { wider.labels.push_back(label) }
+  @tie_ready(edit wider, :open)
+}
+
+// Ends the run of the widest pool, whose leftover has nowhere to go but a short bundle.
+pub fn Bench.close_last(edit self, edit pool: Pool) {
+  @tie_ready(edit pool, :ended)
+  if not pool.labels.is_empty() { @tie(edit pool, pool.labels.size) }
+}
+
+// Removes the stacked bundles, and returns them in printing order.
+pub fn Bench.collect(edit self) -> List<Bundle> {
+  @collected += @stack.size
+  @stack.take()
+}
+
+fn Bench.tie(edit self, edit pool: Pool, copies: Int) {
+  slip = Slip { number: @collected + @stack.size + 1, destination: pool.destination, copies }
+  @stack.push(Bundle { slip, labels: take_oldest(edit pool.labels, copies) })
+}
+
+fn take_oldest(edit labels: Deque<Label>, count: Int) -> List<Label> {
+  require 0 <= count <= labels.size
+
+  var oldest = List<Label>()
+  oldest.reserve_exact(count)
+  while oldest.size < count {
+    oldest.push(labels.pop_front() else panic("the pool ran out"))
+  }
+
+  oldest
+}
