@@ -1,7 +1,87 @@
 // Groups a sorted stream of subscriber labels into route, town and mixed bundles.
 
-import ./src/postal
-import ./src/sizing
+import ./src/postal { Bundle, Label, Route, Town }
+import ./src/sizing { Limits }
+import ./src/tying { Bench, Pool }
 
-pub type Limits = sizing.Limits
-pub type Slip = postal.Slip
+// The minimum is below 1, or above the maximum.
+pub data BadLimits { min: Int, max: Int }
+
+// A label's route comes before `latest`, the route of the last label that was accepted.
+pub data OutOfOrder { latest: Route }
+
+// One mailing. Each label starts in its route's pool, and what a pool can't bundle falls to the
+// next: its town's, its region's, and at last the whole mailing's.
+pub unique type Bundler {
+  bench: Bench,
+  route: Route,
+  route_pool: Pool,
+  town_pool: Pool,
+  region_pool: Pool,
+  last_pool: Pool,
+}
+
+// Begins a mailing whose bundles have from `min` to `max` copies.
+export fn Bundler.new(min: Int, max: Int) -> Bundler fails BadLimits {
+  if not 1 <= min <= max { fail BadLimits { min, max } }
+
+  // No route comes before this one, so the first label needs no special case.
+  route = Route { region: "", town: "", code: "" }
+  Bundler {
+    bench: Bench.new(Limits { min, max }),
+    route,
+    route_pool: pool_for_route(route),
+    town_pool: pool_for_town(route),
+    region_pool: pool_for_region(route),
+    last_pool: Pool { destination: :mixed(none) },
+  }
+}
+
+// Adds the next label in postal order, and returns the bundles that are now ready, in printing
+// order. Most calls return none. A label that's refused changes nothing, so the mailing can go on.
+export fn Bundler.push(edit self, label: Label) -> List<Bundle> fails OutOfOrder {
+  if label.route < @route { fail OutOfOrder { latest: @route } }
+  if label.route != @route { @move_to(label.route) }
+
+  @route_pool.labels.push_back(label)
+  @bench.tie_ready(edit @route_pool, :open)
+  @bench.collect()
+}
+
+// Ends the mailing, and returns the rest of its bundles, in printing order. This frees the bundler.
+export fn Bundler.finish(take self) -> List<Bundle> {
+  @bench.close(edit @route_pool, edit @town_pool)
+  @bench.close(edit @town_pool, edit @region_pool)
+  @bench.close(edit @region_pool, edit @last_pool)
+  @bench.close_last(edit @last_pool)
+  @bench.collect()
+}
+
+// Closes the pools that `next` lies outside of, and opens its own in their place.
+fn Bundler.move_to(edit self, next: Route) {
+  leaves_region = next.region != @route.region
+  leaves_town = leaves_region or next.town != @route.town
+
+  @bench.close(edit @route_pool, edit @town_pool)
+  @route_pool = pool_for_route(next)
+
+  if leaves_town {
+    @bench.close(edit @town_pool, edit @region_pool)
+    @town_pool = pool_for_town(next)
+  }
+
+  if leaves_region {
+    @bench.close(edit @region_pool, edit @last_pool)
+    @region_pool = pool_for_region(next)
+  }
+
+  @route = next
+}
+
+fn pool_for_route(route: Route) -> Pool { Pool { destination: :route(route) } }
+
+fn pool_for_town(route: Route) -> Pool {
+  Pool { destination: :town(Town { region: route.region, code: route.town }) }
+}
+
+fn pool_for_region(route: Route) -> Pool { Pool { destination: :mixed(route.region) } }

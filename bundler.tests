@@ -1,0 +1,94 @@
+// Reads a route that's written as "region/town/code".
+fn route_at(path: Str) -> Route {
+  [region, town, code] = path.split('/').list() else panic("a route has three parts")
+  Route { region, town, code }
+}
+
+fn label_for(path: Str) -> Label { Label { subscriber: 7, route: route_at(path) } }
+
+// Mails so many copies to each route, and returns the cover slips.
+fn slips(min: Int, max: Int, runs: [(Str, Int)]) -> List<Text> {
+  var bundler = Bundler.new(min, max), bundles = List<Bundle>()
+  for (path, copies) in runs {
+    for _ in 0..copies { bundles.append(bundler.push(label_for(path))) }
+  }
+
+  bundles.append(bundler.finish())
+  bundles.map(bundle => bundle.slip.line())
+}
+
+test "a route's last bundles are evened out" {
+  expect slips(10, 50, [("N/1/A", 105)]) == [
+    "Bundle 1: ROUTE N/1/A, 50 copies",
+    "Bundle 2: ROUTE N/1/A, 28 copies",
+    "Bundle 3: ROUTE N/1/A, 27 copies",
+  ]
+}
+
+test "tight limits even out more than the last two bundles" {
+  expect slips(10, 12, [("N/1/A", 41)]) == [
+    "Bundle 1: ROUTE N/1/A, 11 copies",
+    "Bundle 2: ROUTE N/1/A, 10 copies",
+    "Bundle 3: ROUTE N/1/A, 10 copies",
+    "Bundle 4: ROUTE N/1/A, 10 copies",
+  ]
+}
+
+test "a route that can't be divided pools only its leftover" {
+  expect slips(10, 12, [("N/1/A", 15), ("N/1/B", 8)])
+    == ["Bundle 1: ROUTE N/1/A, 12 copies", "Bundle 2: TOWN N/1, 11 copies"]
+}
+
+test "short runs are pooled by town, then by region, then across regions" {
+  north = [("N/1/A", 6), ("N/1/B", 20), ("N/1/C", 6), ("N/2/A", 4), ("N/3/A", 7)]
+  expect slips(10, 20, north + [("S/1/A", 2), ("W/1/A", 3)]) == [
+    "Bundle 1: ROUTE N/1/B, 20 copies",
+    "Bundle 2: TOWN N/1, 12 copies",
+    "Bundle 3: MIXED N, 11 copies",
+    "Bundle 4: MIXED, 5 copies",
+  ]
+}
+
+test "the same code in another town or region is another place" {
+  expect slips(4, 9, [("N/1/A", 2), ("N/2/A", 2)]) == ["Bundle 1: MIXED N, 4 copies"]
+  expect slips(4, 9, [("N/1/A", 2), ("S/1/A", 2)]) == ["Bundle 1: MIXED, 4 copies"]
+}
+
+test "an empty mailing has no bundles, and empty codes are like any others" {
+  expect slips(1, 1, []).is_empty()
+  expect slips(2, 2, [("//", 3), ("//A", 1)])
+    == ["Bundle 1: ROUTE //, 2 copies", "Bundle 2: TOWN /, 2 copies"]
+}
+
+test "a bundle is returned by the first push that makes it safe" {
+  var bundler = Bundler.new(10, 50)
+  for pushed in 1..=120 {
+    expect bundler.push(label_for("N/1/A")).size == if pushed is 60 | 110 { 1 } else { 0 }
+  }
+
+  expect bundler.push(label_for("N/1/B")).map(bundle => bundle.labels.size) == [20]
+}
+
+test "a label that's out of order is refused, and the mailing goes on" {
+  var bundler = Bundler.new(2, 5)
+  label = label_for("N/2/B")
+  _ = bundler.push(label)
+
+  stray = label_for(each("N/2/A", "N/1/C", "M/3/C"))
+  expect bundler.push(stray) fails OutOfOrder { latest: label.route }
+
+  _ = bundler.push(label)
+  expect bundler.finish().map(bundle => bundle.labels) == [[label, label]]
+}
+
+test "limits that no bundle could meet are refused" {
+  expect Bundler.new(0, 5) fails BadLimits { min: 0, max: 5 }
+  expect Bundler.new(6, 5) fails BadLimits { min: 6, max: 5 }
+  expect Bundler.new(-2, -1) fails BadLimits { min: -2, max: -1 }
+}
+
+test "the largest limits are accepted" {
+  top = Int.max_value()
+  expect slips(top - 1, top, [("N/1/A", 3)]) == ["Bundle 1: MIXED, 3 copies"]
+  expect slips(1, top, [("N/1/A", 3)]) == ["Bundle 1: ROUTE N/1/A, 3 copies"]
+}
