@@ -1,0 +1,119 @@
+// A small mailroom. Standard input stands for the subscriber database, with a line for each copy in
+// postal order, and standard output for the printer.
+
+#include <errno.h>
+#include <inttypes.h>
+#include <stdio.h>
+#include <stdlib.h>
+#include <string.h>
+
+#include "bundler.h"
+
+static bundler_Text borrow(const char *text) { return (bundler_Text){text, strlen(text), 0}; }
+
+static bool parse_number(const char *text, int64_t *number) {
+  char *end;
+  errno = 0;
+  *number = strtoll(text, &end, 10);
+  return errno == 0 && end != text && *end == '\0' && *number >= 0;
+}
+
+// Reads "SUBSCRIBER REGION TOWN ROUTE". The label points into `line`.
+static bool parse_label(char *line, bundler_Label *label) {
+  const char *blanks = " \t\r\n";
+  char *words[4];
+  for (int i = 0; i < 4; i++) {
+    words[i] = strtok(i == 0 ? line : NULL, blanks);
+    if (!words[i]) return false;
+  }
+
+  int64_t subscriber;
+  if (strtok(NULL, blanks) || !parse_number(words[0], &subscriber)) return false;
+
+  *label = (bundler_Label){
+      .subscriber = (uint64_t)subscriber,
+      .route = {.region = borrow(words[1]), .town = borrow(words[2]), .code = borrow(words[3])},
+  };
+  return true;
+}
+
+static void print_and_free(bundler_BundleList bundles) {
+  for (size_t i = 0; i < bundles.size; i++) {
+    const bundler_Bundle *bundle = &bundles.data[i];
+    bundler_Text slip = bundler_Slip_line(&bundle->slip);
+    printf("%.*s\n", (int)slip.size, slip.data);
+    bundler_drop_Text(&slip);
+
+    // A real mailroom would look up each subscriber's address here.
+    for (size_t j = 0; j < bundle->labels.size; j++) {
+      printf("  %" PRIu64, bundle->labels.data[j].subscriber);
+    }
+    putchar('\n');
+  }
+
+  bundler_drop_BundleList(&bundles);
+}
+
+// Pushes a line's label, and prints the bundles that are ready. Returns what was wrong, or NULL.
+static const char *mail_line(bundler_Bundler *bundler, char *line) {
+  bundler_Label label;
+  if (!parse_label(line, &label)) return "expected SUBSCRIBER REGION TOWN ROUTE";
+
+  // Outside bundler_TRY, a code that isn't UTF-8 would abort the process.
+  bundler_BundleListOrOutOfOrder pushed;
+  if (bundler_TRY(NULL, pushed = bundler_Bundler_push(bundler, &label)) != bundler_RETURNED) {
+    fprintf(stderr, "subscriber %" PRIu64 ": %s\n", label.subscriber, bundler_stopped());
+    exit(1);  // A call that stops loses its bundler, so there's nothing to free.
+  }
+
+  if (pushed.kind == bundler_BundleListOrOutOfOrder_failed) {
+    bundler_drop_OutOfOrder(&pushed.failed);
+    return "out of postal order";
+  }
+
+  print_and_free(pushed.ok);
+  return NULL;
+}
+
+static bool mail_input(bundler_Bundler *bundler) {
+  char *line = NULL;
+  size_t capacity = 0, line_number = 0;
+  const char *problem = NULL;
+  while (!problem && getline(&line, &capacity, stdin) >= 0) {
+    line_number++;
+    problem = mail_line(bundler, line);
+  }
+
+  if (problem) fprintf(stderr, "line %zu: %s\n", line_number, problem);
+  else if (!feof(stdin)) perror("can't read the labels");
+
+  free(line);
+  return !problem && feof(stdin);
+}
+
+int main(int argc, char **argv) {
+  int64_t min, max;
+  if (argc != 3 || !parse_number(argv[1], &min) || !parse_number(argv[2], &max)) {
+    fputs("usage: mailroom MIN MAX < LABELS\n", stderr);
+    return 2;
+  }
+
+  bundler_BundlerOrBadLimits made = bundler_Bundler_new(min, max);
+  if (made.kind == bundler_BundlerOrBadLimits_failed) {
+    fputs("the limits need 1 <= MIN <= MAX\n", stderr);
+    return 2;
+  }
+
+  if (!mail_input(&made.ok)) {
+    bundler_drop_Bundler(&made.ok);
+    return 1;
+  }
+
+  print_and_free(bundler_Bundler_finish((bundler_BundlerTaken){&made.ok}));
+  if (fflush(stdout) != 0 || ferror(stdout)) {
+    fputs("can't print the bundles\n", stderr);
+    return 1;
+  }
+
+  return 0;
+}

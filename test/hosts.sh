@@ -1,0 +1,42 @@
+#!/bin/sh
+# Builds the library for C, and tests it through its C callers.
+set -eu
+
+stet build --lib c bundler.stet -o dist/c
+
+# The sanitizers fail a run that leaks, or that uses what it has freed.
+compile() {
+  cc -g -Wall -Wextra -Werror -fsanitize=address,undefined -fno-sanitize-recover=all \
+    -iquote dist/c "hosts/c/$1.c" dist/c/bundler_rt.c dist/c/libbundler.a -pthread -o "dist/$1"
+}
+
+compile mailroom
+dist/mailroom 3 5 < hosts/c/labels.txt > dist/printed.txt
+diff - dist/printed.txt <<'END'
+Bundle 1: ROUTE NH/03301/C001, 4 copies
+  101  102  103  104
+Bundle 2: ROUTE NH/03301/C001, 3 copies
+  105  106  107
+Bundle 3: TOWN NH/03301, 3 copies
+  108  109  110
+Bundle 4: MIXED NH, 3 copies
+  111  112  113
+Bundle 5: MIXED, 1 copy
+  114
+END
+
+# Usage: expect_refusal MIN MAX INPUT EXIT_CODE MESSAGE
+expect_refusal() {
+  code=0
+  printf "$3" | dist/mailroom "$1" "$2" > dist/printed.txt 2> dist/error.txt || code=$?
+  printf '%s\n' "$5" | diff - dist/error.txt
+  test "$code" = "$4"
+  test ! -s dist/printed.txt
+}
+
+expect_refusal three 5 '' 2 'usage: mailroom MIN MAX < LABELS'
+expect_refusal 6 5 '' 2 'the limits need 1 <= MIN <= MAX'
+expect_refusal 3 5 '1 NH 03301\n' 1 'line 1: expected SUBSCRIBER REGION TOWN ROUTE'
+expect_refusal 3 5 '1 VT 05401 C002\n2 NH 03301 C001\n' 1 'line 2: out of postal order'
+expect_refusal 3 5 '9 NH \377 C001\n' 1 \
+  "subscriber 9: Where at the boundary: the host's value isn't of its type"
