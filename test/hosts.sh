@@ -40,3 +40,6 @@ expect_refusal 3 5 '1 NH 03301\n' 1 'line 1: expected SUBSCRIBER REGION TOWN ROU
 expect_refusal 3 5 '1 VT 05401 C002\n2 NH 03301 C001\n' 1 'line 2: out of postal order'
 expect_refusal 3 5 '9 NH \377 C001\n' 1 \
   "subscriber 9: Where at the boundary: the host's value isn't of its type"
+
+compile tests
+dist/tests

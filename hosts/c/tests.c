@@ -1,0 +1,134 @@
+// Tests what only a C caller sees: the structs, who owns the memory, and mailings of a real size.
+
+#undef NDEBUG
+#include <assert.h>
+#include <stdio.h>
+#include <stdlib.h>
+#include <string.h>
+
+#include "bundler.h"
+
+static bundler_Text borrow(const char *text) { return (bundler_Text){text, strlen(text), 0}; }
+
+static bool same(bundler_Text a, bundler_Text b) {
+  return a.size == b.size && memcmp(a.data, b.data, a.size) == 0;
+}
+
+static bundler_Bundler begin(int64_t min, int64_t max) {
+  bundler_BundlerOrBadLimits made = bundler_Bundler_new(min, max);
+  assert(made.kind == bundler_BundlerOrBadLimits_ok);
+  return made.ok;
+}
+
+// Pushes a label for the nth route, with 4 routes in a town and 4 towns in a region. The codes are
+// gone once this returns, so the library has to have copied them.
+static bundler_BundleListOrOutOfOrder push(bundler_Bundler *bundler, uint64_t subscriber, int n) {
+  char region[16], town[] = {'1' + n / 4 % 4, 0}, code[] = {'A' + n % 4, 0};
+  snprintf(region, sizeof region, "%06d", n / 16);
+  bundler_Label label = {
+      .subscriber = subscriber,
+      .route = {.region = borrow(region), .town = borrow(town), .code = borrow(code)},
+  };
+  return bundler_Bundler_push(bundler, &label);
+}
+
+static bool goes_to(const bundler_Destination *to, const bundler_Route *route) {
+  switch (to->kind) {
+    case bundler_Destination_route:
+      return same(to->route.region, route->region) && same(to->route.town, route->town) &&
+             same(to->route.code, route->code);
+    case bundler_Destination_town:
+      return same(to->town.region, route->region) && same(to->town.code, route->town);
+    case bundler_Destination_mixed:
+      return !to->mixed.is_some || same(to->mixed.value, route->region);
+  }
+  return false;
+}
+
+enum { label_count = 1000000 };
+
+typedef struct {
+  int64_t min, max, bundles, copies;
+  bool has_had_short_bundle;
+  bool may_be_pooled[label_count], is_bundled[label_count];
+} Audit;
+
+static void audit_and_free(Audit *audit, bundler_BundleList bundles) {
+  for (size_t i = 0; i < bundles.size; i++) {
+    const bundler_Slip *slip = &bundles.data[i].slip;
+    bundler_LabelList labels = bundles.data[i].labels;
+    audit->bundles++;
+    audit->copies += slip->copies;
+    assert(slip->number == audit->bundles && slip->copies == (int64_t)labels.size);
+    assert(1 <= slip->copies && slip->copies <= audit->max);
+
+    assert(!audit->has_had_short_bundle);
+    audit->has_had_short_bundle = slip->copies < audit->min;
+    assert(!audit->has_had_short_bundle || slip->destination.kind == bundler_Destination_mixed);
+
+    for (size_t j = 0; j < labels.size; j++) {
+      uint64_t subscriber = labels.data[j].subscriber;
+      assert(subscriber < label_count && !audit->is_bundled[subscriber]);
+      audit->is_bundled[subscriber] = true;
+      assert(goes_to(&slip->destination, &labels.data[j].route));
+      assert(slip->destination.kind == bundler_Destination_route || audit->may_be_pooled[subscriber]);
+    }
+  }
+
+  bundler_drop_BundleList(&bundles);
+}
+
+// Mails a million labels, on routes of up to `longest` copies, and checks every rule.
+static void test_large_mailing(int64_t min, int64_t max, int64_t longest) {
+  Audit *audit = calloc(1, sizeof *audit);
+  assert(audit);
+  audit->min = min;
+  audit->max = max;
+
+  bundler_Bundler bundler = begin(min, max);
+  for (int route = 0, subscriber = 0; subscriber < label_count; route++) {
+    int64_t copies = route == 0 ? longest : 1 + rand() % longest;
+    if (copies > label_count - subscriber) copies = label_count - subscriber;
+
+    for (int i = 0; i < copies; i++, subscriber++) {
+      audit->may_be_pooled[subscriber] = copies / min * max < copies;
+      bundler_BundleListOrOutOfOrder pushed = push(&bundler, subscriber, route);
+      assert(pushed.kind == bundler_BundleListOrOutOfOrder_ok);
+      audit_and_free(audit, pushed.ok);
+    }
+  }
+
+  audit_and_free(audit, bundler_Bundler_finish((bundler_BundlerTaken){&bundler}));
+  assert(audit->copies == label_count);
+  free(audit);
+}
+
+static void test_refusals(void) {
+  bundler_BundlerOrBadLimits made = bundler_Bundler_new(6, 5);
+  assert(made.kind == bundler_BundlerOrBadLimits_failed);
+  assert(made.failed.min == 6 && made.failed.max == 5);
+
+  bundler_Bundler bundler = begin(1, 5);
+  bundler_BundleListOrOutOfOrder pushed = push(&bundler, UINT64_MAX, 1);
+  assert(pushed.kind == bundler_BundleListOrOutOfOrder_ok && pushed.ok.size == 0);
+  bundler_drop_BundleList(&pushed.ok);
+
+  pushed = push(&bundler, 2, 0);
+  assert(pushed.kind == bundler_BundleListOrOutOfOrder_failed);
+  assert(same(pushed.failed.latest.code, borrow("B")));
+  bundler_drop_OutOfOrder(&pushed.failed);
+
+  bundler_BundleList rest = bundler_Bundler_finish((bundler_BundlerTaken){&bundler});
+  assert(rest.size == 1 && rest.data[0].labels.size == 1);
+  assert(rest.data[0].labels.data[0].subscriber == UINT64_MAX);
+  bundler_drop_BundleList(&rest);
+}
+
+int main(void) {
+  test_refusals();
+  test_large_mailing(10, 50, 400);
+  test_large_mailing(10, 12, 6);
+
+  // Limits this tight make the library hold nearly the whole route.
+  test_large_mailing(999, 1000, label_count - 1);
+}
