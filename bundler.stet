@@ -2,7 +2,7 @@
 
 import ./src/postal { Bundle, Label, Route, Town }
 import ./src/sizing { Limits }
-import ./src/tying { Bench, Pool }
+import ./src/tying { Bench, Pool, are_within, end_within }
 
 // The minimum is below 1, or above the maximum.
 pub data BadLimits { min: Int, max: Int }
@@ -20,9 +20,18 @@ pub unique type Bundler {
   region_pool: Pool,
   last_pool: Pool,
 }
+  claim are_within(@bench.limits, @bench.stack)
+  claim @last_pool.destination is :mixed(none)
+
+pub spec fn Bundler.limits(self) -> Limits { @bench.limits }
+pub spec fn Bundler.latest(self) -> Route { @route }
 
 // Begins a mailing whose bundles have from `min` to `max` copies.
 export fn Bundler.new(min: Int, max: Int) -> Bundler fails BadLimits {
+  claim succeeds == (1 <= min <= max)
+  claim if succeeds { result.limits().min == min and result.limits().max == max }
+  claim if succeeds { result.latest().is_blank() }
+
   if not 1 <= min <= max { fail BadLimits { min, max } }
 
   // No route comes before this one, so the first label needs no special case.
@@ -40,6 +49,11 @@ export fn Bundler.new(min: Int, max: Int) -> Bundler fails BadLimits {
 // Adds the next label in postal order, and returns the bundles that are now ready, in printing
 // order. Most calls return none. A label that's refused changes nothing, so the mailing can go on.
 export fn Bundler.push(edit self, label: Label) -> List<Bundle> fails OutOfOrder {
+  claim fails == (label.route < old @latest())
+  claim if fails { identical(self, old self) }
+  claim if succeeds { @latest() == label.route and @limits() == old @limits() }
+  claim if succeeds { are_within(@limits(), result) }
+
   if label.route < @route { fail OutOfOrder { latest: @route } }
   if label.route != @route { @move_to(label.route) }
 
@@ -50,6 +64,8 @@ export fn Bundler.push(edit self, label: Label) -> List<Bundle> fails OutOfOrder
 
 // Ends the mailing, and returns the rest of its bundles, in printing order. This frees the bundler.
 export fn Bundler.finish(take self) -> List<Bundle> {
+  claim end_within(old @limits(), result)
+
   @bench.close(edit @route_pool, edit @town_pool)
   @bench.close(edit @town_pool, edit @region_pool)
   @bench.close(edit @region_pool, edit @last_pool)

@@ -5,6 +5,8 @@ pub data Route { region: Text, town: Text, code: Text }
 
 pub Route is Ordered
 
+pub spec fn Route.is_blank(self) -> Bool { @region == "" and @town == "" and @code == "" }
+
 pub data Town { region: Text, code: Text }
 
 // One copy of the paper. `subscriber` is the caller's own key, and is handed back unchanged.

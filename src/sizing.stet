@@ -9,6 +9,9 @@ pub type Run = open | ended
 // Returns the size of the bundle to tie now from the `held` copies of a run. None means that they
 // have to wait or, if the run has ended, that they're too few for a bundle.
 pub fn Limits.next_size(self, held: Size, run: Run) -> Int? {
+  claim if result is some(size) { @min <= size <= @max and size <= held }
+  claim if run is :ended { (result is none) == (held < @min) }
+
   match run {
     :open => if @can_spare_full_bundle(held) { @max } else { none }
     :ended => if held >= @min { @closing_size(held) } else { none }
@@ -19,6 +22,7 @@ pub fn Limits.next_size(self, held: Size, run: Run) -> Int? {
 // leave the fewest copies to be pooled.
 fn Limits.closing_size(self, held: Size) -> Int {
   require held >= @min
+  claim @min <= result <= @max and result <= held
 
   bundles = held.ceil_div(@max)
   if held / bundles >= @min { held.ceil_div(bundles) } else { @max }

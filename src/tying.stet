@@ -7,17 +7,39 @@ import ./sizing { Limits, Run }
 pub data Pool { destination: Destination, labels: Deque<Label> = Deque() }
 
 // The bench where every pool's bundles are tied, and stacked until the caller collects them.
-pub type Bench { pub readonly limits: Limits, stack: List<Bundle> = [], collected: Size = 0 }
+pub type Bench {
+  pub readonly limits: Limits,
+  pub readonly stack: List<Bundle> = [],
+  collected: Size = 0,
+}
+  claim every method { @limits == old @limits }
+
+pub spec fn are_within(limits: Limits, bundles: [Bundle]) -> Bool {
+  every bundle in bundles { limits.min <= bundle.labels.size <= limits.max }
+}
+
+// Like `are_within`, but the last bundle may be short if it's mixed.
+pub spec fn end_within(limits: Limits, bundles: [Bundle]) -> Bool {
+  every at, bundle in bundles {
+    may_be_short = at == bundles.size - 1 and bundle.slip.destination is :mixed(_)
+    (if may_be_short { 1 } else { limits.min }) <= bundle.labels.size <= limits.max
+  }
+}
 
 pub fn Bench.new(limits: Limits) -> Bench { Bench { limits } }
 
 // Ties every bundle that the pool is ready to give.
 pub fn Bench.tie_ready(edit self, edit pool: Pool, run: Run) {
+  claim if are_within(@limits, old @stack) { are_within(@limits, @stack) }
+  claim if run is :ended { pool.labels.size < @limits.min }
+
   while @limits.next_size(pool.labels.size, run) is some(copies) { @tie(edit pool, copies) }
 }
 
 // Ends the pool's run, and passes on to `wider` the labels that are too few for a bundle.
 pub fn Bench.close(edit self, edit pool: Pool, edit wider: Pool) {
+  claim if are_within(@limits, old @stack) { are_within(@limits, @stack) }
+
   @tie_ready(edit pool, :ended)
   while pool.labels.pop_front() is some(label) { wider.labels.push_back(label) }
   @tie_ready(edit wider, :open)
@@ -25,6 +47,9 @@ pub fn Bench.close(edit self, edit pool: Pool, edit wider: Pool) {
 
 // Ends the run of the widest pool, whose leftover has nowhere to go but a short bundle.
 pub fn Bench.close_last(edit self, edit pool: Pool) {
+  proved require pool.destination is :mixed(_)
+  claim if are_within(@limits, old @stack) { end_within(@limits, @stack) }
+
   @tie_ready(edit pool, :ended)
   if not pool.labels.is_empty() { @tie(edit pool, pool.labels.size) }
 }
