@@ -1,6 +1,6 @@
 // Groups a sorted stream of subscriber labels into route, town and mixed bundles.
 
-import ./src/postal { Bundle, Label, Route, Town }
+import ./src/postal { Bundle, Label, Route, Town, labels_in }
 import ./src/sizing { Limits }
 import ./src/tying { Bench, Pool, are_within, end_within }
 
@@ -26,11 +26,20 @@ pub unique type Bundler {
 pub spec fn Bundler.limits(self) -> Limits { @bench.limits }
 pub spec fn Bundler.latest(self) -> Route { @route }
 
+// The labels that have been pushed, but not yet returned in a bundle.
+pub spec fn Bundler.held(self) -> [Label] {
+  labels_in(@bench.stack)
+    + @route_pool.waiting()
+    + @town_pool.waiting()
+    + @region_pool.waiting()
+    + @last_pool.waiting()
+}
+
 // Begins a mailing whose bundles have from `min` to `max` copies.
 export fn Bundler.new(min: Int, max: Int) -> Bundler fails BadLimits {
   claim succeeds == (1 <= min <= max)
   claim if succeeds { result.limits().min == min and result.limits().max == max }
-  claim if succeeds { result.latest().is_blank() }
+  claim if succeeds { result.latest().is_blank() and result.held().size == 0 }
 
   if not 1 <= min <= max { fail BadLimits { min, max } }
 
@@ -52,18 +61,26 @@ export fn Bundler.push(edit self, label: Label) -> List<Bundle> fails OutOfOrder
   claim fails == (label.route < old @latest())
   claim if fails { identical(self, old self) }
   claim if succeeds { @latest() == label.route and @limits() == old @limits() }
+  claim if succeeds {
+    is_permutation(labels_in(result) + @held(), old @held() + [label])
+  }
+
   claim if succeeds { are_within(@limits(), result) }
 
   if label.route < @route { fail OutOfOrder { latest: @route } }
   if label.route != @route { @move_to(label.route) }
 
+  spec before = @held()
+
   @route_pool.labels.push_back(label)
   @bench.tie_ready(edit @route_pool, :open)
+  prove is_permutation(@held(), before + [label])
   @bench.collect()
 }
 
 // Ends the mailing, and returns the rest of its bundles, in printing order. This frees the bundler.
 export fn Bundler.finish(take self) -> List<Bundle> {
+  claim is_permutation(labels_in(result), old @held())
   claim end_within(old @limits(), result)
 
   @bench.close(edit @route_pool, edit @town_pool)
@@ -75,6 +92,8 @@ export fn Bundler.finish(take self) -> List<Bundle> {
 
 // Closes the pools that `next` lies outside of, and opens its own in their place.
 fn Bundler.move_to(edit self, next: Route) {
+  claim is_permutation(@held(), old @held())
+
   leaves_region = next.region != @route.region
   leaves_town = leaves_region or next.town != @route.town
 

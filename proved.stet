@@ -1,12 +1,15 @@
 // States the rules of NOTES.md for a whole mailing. This file is only here for its proofs.
 
 import ./bundler { Bundler }
-import ./src/postal { Bundle, Label }
+import ./src/postal { Bundle, Label, labels_in }
 
 // Makes the calls that a mailroom does, and returns every bundle in printing order.
 pub fn mail(fewest: Int, most: Int, labels: [Label]) -> List<Bundle> {
   // A mailing is refused only for bad limits, or for labels that are out of order.
   claim succeeds == (1 <= fewest <= most and is_in_postal_order(labels))
+
+  // Every label lands in exactly one bundle.
+  claim if succeeds { is_permutation(labels_in(result), labels) }
 
   // No bundle exceeds the maximum, and none is empty.
   claim if succeeds {
@@ -31,6 +34,7 @@ pub fn mail(fewest: Int, most: Int, labels: [Label]) -> List<Bundle> {
       mailing.latest() == labels[at - 1].route
     }
 
+    invariant is_permutation(labels_in(bundles) + mailing.held(), labels[..at])
     invariant every bundle in bundles { fewest <= bundle.labels.size <= most }
 
     bundles.append(mailing.push(label))

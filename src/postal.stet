@@ -21,6 +21,8 @@ pub data Slip { number: Int, destination: Destination, copies: Int }
 
 pub data Bundle { slip: Slip, labels: List<Label> }
 
+pub spec fn labels_in(bundles: [Bundle]) -> [Label] { bundles.flat_map(bundle => bundle.labels) }
+
 // Words the slip as one line, such as "Bundle 3: TOWN VT/05401, 12 copies".
 export fn Slip.line(self) -> Text {
   heading = match @destination {

@@ -1,10 +1,18 @@
 // Ties the labels that are waiting in a pool into numbered bundles.
 
-import ./postal { Bundle, Destination, Label, Slip }
+import ./postal { Bundle, Destination, Label, Slip, labels_in }
 import ./sizing { Limits, Run }
 
 // The labels that are waiting for a bundle to one destination, oldest first.
 pub data Pool { destination: Destination, labels: Deque<Label> = Deque() }
+
+pub spec fn Pool.waiting(self) -> [Label] { @labels.items() }
+
+fn Pool.empty_into(edit self, edit wider: Pool) {
+  claim @waiting().size == 0 and wider.waiting() == old (wider.waiting() + @waiting())
+
+  while @labels.pop_front() is some(label) { wider.labels.push_back(label) }
+}
 
 // The bench where every pool's bundles are tied, and stacked until the caller collects them.
 pub type Bench {
@@ -30,6 +38,8 @@ pub fn Bench.new(limits: Limits) -> Bench { Bench { limits } }
 
 // Ties every bundle that the pool is ready to give.
 pub fn Bench.tie_ready(edit self, edit pool: Pool, run: Run) {
+  claim is_permutation(labels_in(@stack) + pool.waiting(), old (labels_in(@stack) + pool.waiting()))
+  claim labels_in(@stack) + pool.waiting() == old (labels_in(@stack) + pool.waiting())
   claim if are_within(@limits, old @stack) { are_within(@limits, @stack) }
   claim if run is :ended { pool.labels.size < @limits.min }
 
@@ -38,16 +48,22 @@ pub fn Bench.tie_ready(edit self, edit pool: Pool, run: Run) {
 
 // Ends the pool's run, and passes on to `wider` the labels that are too few for a bundle.
 pub fn Bench.close(edit self, edit pool: Pool, edit wider: Pool) {
+  claim pool.labels.size == 0
+  claim is_permutation(
+    labels_in(@stack) + wider.waiting(),
+    old (labels_in(@stack) + pool.waiting() + wider.waiting()),
+  )
   claim if are_within(@limits, old @stack) { are_within(@limits, @stack) }
 
   @tie_ready(edit pool, :ended)
-  while pool.labels.pop_front() is some(label) { wider.labels.push_back(label) }
+  pool.empty_into(edit wider)
   @tie_ready(edit wider, :open)
 }
 
 // Ends the run of the widest pool, whose leftover has nowhere to go but a short bundle.
 pub fn Bench.close_last(edit self, edit pool: Pool) {
   proved require pool.destination is :mixed(_)
+  claim labels_in(@stack) == old (labels_in(@stack) + pool.waiting())
   claim if are_within(@limits, old @stack) { end_within(@limits, @stack) }
 
   @tie_ready(edit pool, :ended)
@@ -67,6 +83,7 @@ fn Bench.tie(edit self, edit pool: Pool, copies: Int) {
 
 fn take_oldest(edit labels: Deque<Label>, count: Int) -> List<Label> {
   require 0 <= count <= labels.size
+  claim result.size == count and result + labels.items() == old labels.items()
 
   var oldest = List<Label>()
   oldest.reserve_exact(count)
