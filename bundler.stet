@@ -1,6 +1,6 @@
 // Groups a sorted stream of subscriber labels into route, town and mixed bundles.
 
-import ./src/postal { Bundle, Label, Route, Town, labels_in }
+import ./src/postal { Bundle, Label, Route, Town, have_true_slips, labels_in }
 import ./src/sizing { Limits }
 import ./src/tying { Bench, Pool, are_within, end_within }
 
@@ -21,10 +21,14 @@ pub unique type Bundler {
   last_pool: Pool,
 }
   claim are_within(@bench.limits, @bench.stack)
+  claim @route_pool.destination is :route(_) and @route_pool.destination.serves(@route)
+  claim @town_pool.destination is :town(_) and @town_pool.destination.serves(@route)
+  claim @region_pool.destination is :mixed(some(_)) and @region_pool.destination.serves(@route)
   claim @last_pool.destination is :mixed(none)
 
 pub spec fn Bundler.limits(self) -> Limits { @bench.limits }
 pub spec fn Bundler.latest(self) -> Route { @route }
+pub spec fn Bundler.bundles_returned(self) -> Int { @bench.collected }
 
 // The labels that have been pushed, but not yet returned in a bundle.
 pub spec fn Bundler.held(self) -> [Label] {
@@ -40,6 +44,7 @@ export fn Bundler.new(min: Int, max: Int) -> Bundler fails BadLimits {
   claim succeeds == (1 <= min <= max)
   claim if succeeds { result.limits().min == min and result.limits().max == max }
   claim if succeeds { result.latest().is_blank() and result.held().size == 0 }
+  claim if succeeds { result.bundles_returned() == 0 }
 
   if not 1 <= min <= max { fail BadLimits { min, max } }
 
@@ -51,7 +56,7 @@ export fn Bundler.new(min: Int, max: Int) -> Bundler fails BadLimits {
     route_pool: pool_for_route(route),
     town_pool: pool_for_town(route),
     region_pool: pool_for_region(route),
-    last_pool: Pool { destination: :mixed(none) },
+    last_pool: Pool.new(:mixed(none)),
   }
 }
 
@@ -66,13 +71,15 @@ export fn Bundler.push(edit self, label: Label) -> List<Bundle> fails OutOfOrder
   }
 
   claim if succeeds { are_within(@limits(), result) }
+  claim if succeeds { have_true_slips(result, old @bundles_returned()) }
+  claim if succeeds { @bundles_returned() == old @bundles_returned() + result.size }
 
   if label.route < @route { fail OutOfOrder { latest: @route } }
   if label.route != @route { @move_to(label.route) }
 
   spec before = @held()
 
-  @route_pool.labels.push_back(label)
+  @route_pool.add(label)
   @bench.tie_ready(edit @route_pool, :open)
   prove is_permutation(@held(), before + [label])
   @bench.collect()
@@ -82,6 +89,7 @@ export fn Bundler.push(edit self, label: Label) -> List<Bundle> fails OutOfOrder
 export fn Bundler.finish(take self) -> List<Bundle> {
   claim is_permutation(labels_in(result), old @held())
   claim end_within(old @limits(), result)
+  claim have_true_slips(result, old @bundles_returned())
 
   @bench.close(edit @route_pool, edit @town_pool)
   @bench.close(edit @town_pool, edit @region_pool)
@@ -113,10 +121,10 @@ fn Bundler.move_to(edit self, next: Route) {
   @route = next
 }
 
-fn pool_for_route(route: Route) -> Pool { Pool { destination: :route(route) } }
+fn pool_for_route(route: Route) -> Pool { Pool.new(:route(route)) }
 
 fn pool_for_town(route: Route) -> Pool {
-  Pool { destination: :town(Town { region: route.region, code: route.town }) }
+  Pool.new(:town(Town { region: route.region, code: route.town }))
 }
 
-fn pool_for_region(route: Route) -> Pool { Pool { destination: :mixed(route.region) } }
+fn pool_for_region(route: Route) -> Pool { Pool.new(:mixed(route.region)) }

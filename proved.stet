@@ -1,7 +1,7 @@
 // States the rules of NOTES.md for a whole mailing. This file is only here for its proofs.
 
 import ./bundler { Bundler }
-import ./src/postal { Bundle, Label, labels_in }
+import ./src/postal { Bundle, Label, have_true_slips, labels_in }
 
 // Makes the calls that a mailroom does, and returns every bundle in printing order.
 pub fn mail(fewest: Int, most: Int, labels: [Label]) -> List<Bundle> {
@@ -24,6 +24,9 @@ pub fn mail(fewest: Int, most: Int, labels: [Label]) -> List<Bundle> {
     }
   }
 
+  // A cover slip never sends a paper to the wrong place, or miscounts its bundle.
+  claim if succeeds { have_true_slips(result, 0) }
+
   var mailing = Bundler.new(fewest, most), bundles = List<Bundle>()
   for at, label in labels {
     invariant mailing.limits().min == fewest and mailing.limits().max == most
@@ -36,6 +39,7 @@ pub fn mail(fewest: Int, most: Int, labels: [Label]) -> List<Bundle> {
 
     invariant is_permutation(labels_in(bundles) + mailing.held(), labels[..at])
     invariant every bundle in bundles { fewest <= bundle.labels.size <= most }
+    invariant have_true_slips(bundles, 0) and mailing.bundles_returned() == bundles.size
 
     bundles.append(mailing.push(label))
   }

@@ -16,12 +16,30 @@ pub data Label { subscriber: u64, route: Route }
 // regions had left over.
 pub type Destination = route(Route) | town(Town) | mixed(Text?)
 
+pub spec fn Destination.serves(self, route: Route) -> Bool {
+  match self {
+    :route(own) => own == route
+    :town(town) => town.region == route.region and town.code == route.town
+    :mixed(some(region)) => region == route.region
+    :mixed(none) => true
+  }
+}
+
 // A cover slip. `number` is the bundle's place in printing order, counted from 1.
 pub data Slip { number: Int, destination: Destination, copies: Int }
 
 pub data Bundle { slip: Slip, labels: List<Label> }
 
 pub spec fn labels_in(bundles: [Bundle]) -> [Label] { bundles.flat_map(bundle => bundle.labels) }
+
+// Whether each slip tells the truth, if `earlier` bundles were printed before these.
+pub spec fn have_true_slips(bundles: [Bundle], earlier: Int) -> Bool {
+  every at, bundle in bundles {
+    bundle.slip.number == earlier + at + 1
+      and bundle.slip.copies == bundle.labels.size
+      and every label in bundle.labels { bundle.slip.destination.serves(label.route) }
+  }
+}
 
 // Words the slip as one line, such as "Bundle 3: TOWN VT/05401, 12 copies".
 export fn Slip.line(self) -> Text {

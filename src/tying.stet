@@ -1,25 +1,36 @@
 // Ties the labels that are waiting in a pool into numbered bundles.
 
-import ./postal { Bundle, Destination, Label, Slip, labels_in }
+import ./postal { Bundle, Destination, Label, Slip, have_true_slips, labels_in }
 import ./sizing { Limits, Run }
 
 // The labels that are waiting for a bundle to one destination, oldest first.
-pub data Pool { destination: Destination, labels: Deque<Label> = Deque() }
+pub type Pool { pub readonly destination: Destination, labels: Deque<Label> = Deque() }
+  claim every label in @waiting() { @destination.serves(label.route) }
 
 pub spec fn Pool.waiting(self) -> [Label] { @labels.items() }
 
+pub fn Pool.new(take destination: Destination) -> Pool { Pool { destination } }
+
+pub fn Pool.add(edit self, take label: Label) {
+  proved require @destination.serves(label.route)
+
+  @labels.push_back(label)
+}
+
 fn Pool.empty_into(edit self, edit wider: Pool) {
+  proved require every label in @waiting() { wider.destination.serves(label.route) }
   claim @waiting().size == 0 and wider.waiting() == old (wider.waiting() + @waiting())
 
-  while @labels.pop_front() is some(label) { wider.labels.push_back(label) }
+  while @labels.pop_front() is some(label) { wider.add(label) }
 }
 
 // The bench where every pool's bundles are tied, and stacked until the caller collects them.
 pub type Bench {
   pub readonly limits: Limits,
   pub readonly stack: List<Bundle> = [],
-  collected: Size = 0,
+  pub readonly collected: Size = 0,
 }
+  claim have_true_slips(@stack, @collected)
   claim every method { @limits == old @limits }
 
 pub spec fn are_within(limits: Limits, bundles: [Bundle]) -> Bool {
@@ -48,6 +59,7 @@ pub fn Bench.tie_ready(edit self, edit pool: Pool, run: Run) {
 
 // Ends the pool's run, and passes on to `wider` the labels that are too few for a bundle.
 pub fn Bench.close(edit self, edit pool: Pool, edit wider: Pool) {
+  proved require every label in pool.waiting() { wider.destination.serves(label.route) }
   claim pool.labels.size == 0
   claim is_permutation(
     labels_in(@stack) + wider.waiting(),
