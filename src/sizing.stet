@@ -3,6 +3,30 @@
 // The fewest and the most copies that the paper wants in a bundle.
 pub data Limits { min: Int, max: Int } where 1 <= min <= max
 
+// Whether the copies can be divided within the limits, as they can if the fewest bundles that would
+// hold them can each have the minimum.
+pub spec fn Limits.can_divide(self, copies: Int) -> Bool {
+  opaque
+  copies >= 0 and copies.ceil_div(@max) * @min <= copies
+}
+
+// `can_divide` overlooks no way to divide a run.
+pub proof fn every_division_is_seen(limits: Limits, sizes: [Int]) {
+  require every size in sizes { limits.min <= size <= limits.max }
+  claim limits.can_divide(sizes.sum())
+
+  sum_bounds(sizes, size => size, limits.min, limits.max)
+  divides_into(limits, sizes.sum(), sizes.size)
+}
+
+// Whether a run that could be divided with `before` copies held still can with `after`, however
+// many more come.
+pub spec fn Limits.stays_divisible(self, before: Int, after: Int) -> Bool {
+  every more: Size {
+    if @can_divide(before + more) { @can_divide(after + more) }
+  }
+}
+
 // Whether more copies may still join a run.
 pub type Run = open | ended
 
@@ -11,6 +35,10 @@ pub type Run = open | ended
 pub fn Limits.next_size(self, held: Size, run: Run) -> Int? {
   claim if result is some(size) { @min <= size <= @max and size <= held }
   claim if run is :ended { (result is none) == (held < @min) }
+
+  // Tying the bundle never spoils a run that can be divided, however many more copies come.
+  claim if result is some(size) and @can_divide(held) { @can_divide(held - size) }
+  claim if result is some(size) and run is :open { @stays_divisible(held, held - size) }
 
   match run {
     :open => if @can_spare_full_bundle(held) { @max } else { none }
@@ -23,13 +51,19 @@ pub fn Limits.next_size(self, held: Size, run: Run) -> Int? {
 fn Limits.closing_size(self, held: Size) -> Int {
   require held >= @min
   claim @min <= result <= @max and result <= held
+  claim if @can_divide(held) { @can_divide(held - result) }
 
   bundles = held.ceil_div(@max)
+  proof divides_into(self, held - held.ceil_div(bundles), bundles - 1)
   if held / bundles >= @min { held.ceil_div(bundles) } else { @max }
 }
 
 // Whether a full bundle can go without spoiling the division of the run, wherever that ends.
 fn Limits.can_spare_full_bundle(self, held: Size) -> Bool {
+  claim if result { @stays_divisible(held, held - @max) } by {
+    reserve_is_enough(self, held, (held - @max) / @min)
+  }
+
   held >= @max and (held - @max) / @min >= @bundles_in_reserve()
 }
 
@@ -38,4 +72,24 @@ fn Limits.can_spare_full_bundle(self, held: Size) -> Bool {
 fn Limits.bundles_in_reserve(self) -> Int {
   room = @max - @min
   if room == 0 { 0 } else { (@min - 1).ceil_div(room) }
+}
+
+proof fn divides_into(limits: Limits, copies: Int, bundles: Int) {
+  claim if bundles >= 0 and bundles * limits.min <= copies <= bundles * limits.max {
+    limits.can_divide(copies)
+  }
+}
+
+// A full bundle can go if `reserve` bundles stay behind that have room for any leftover, or if no
+// bundle ever has room.
+proof fn reserve_is_enough(limits: Limits, held: Int, reserve: Int) {
+  require reserve >= 0 and reserve * limits.min <= held - limits.max
+  require limits.min == limits.max or reserve * (limits.max - limits.min) >= limits.min - 1
+  claim limits.stays_divisible(held, held - limits.max)
+
+  prove every more: Size {
+    if limits.can_divide(held + more) { limits.can_divide(held - limits.max + more) }
+  } by {
+    divides_into(limits, held - limits.max + more, (held - limits.max + more) / limits.min)
+  }
 }
