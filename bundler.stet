@@ -1,6 +1,6 @@
 // Groups a sorted stream of subscriber labels into route, town and mixed bundles.
 
-import ./src/postal { Bundle, Label, Route, Town, have_true_slips, labels_in }
+import ./src/postal { Bundle, Label, Route, Town, has_route, have_true_slips, is_pooled, labels_in }
 import ./src/sizing { Limits }
 import ./src/tying { Bench, Pool, are_within, end_within }
 
@@ -39,6 +39,24 @@ pub spec fn Bundler.held(self) -> [Label] {
     + @last_pool.waiting()
 }
 
+// Whether any of the route's held labels has been pooled.
+pub spec fn Bundler.has_pooled(self, route: Route) -> Bool {
+  is_pooled(route, @bench.stack)
+    or has_route(@town_pool.waiting(), route)
+    or has_route(@region_pool.waiting(), route)
+    or has_route(@last_pool.waiting(), route)
+}
+
+// How many of the route's labels are still waiting for a route bundle.
+pub spec fn Bundler.waiting_on(self, route: Route) -> Int {
+  if route == @route { @route_pool.waiting().size } else { 0 }
+}
+
+// Whether the route would stay out of the pools if it ended now.
+pub spec fn Bundler.can_end(self, route: Route) -> Bool {
+  not @has_pooled(route) and @limits().can_divide(@waiting_on(route))
+}
+
 // Begins a mailing whose bundles have from `min` to `max` copies.
 export fn Bundler.new(min: Int, max: Int) -> Bundler fails BadLimits {
   claim succeeds == (1 <= min <= max)
@@ -74,6 +92,20 @@ export fn Bundler.push(edit self, label: Label) -> List<Bundle> fails OutOfOrder
   claim if succeeds { have_true_slips(result, old @bundles_returned()) }
   claim if succeeds { @bundles_returned() == old @bundles_returned() + result.size }
 
+  // The label's route stays divisible, and another is pooled only if it ends and can't be divided.
+  claim if succeeds {
+    @limits().stays_divisible(old @waiting_on(label.route) + 1, @waiting_on(label.route))
+  }
+
+  claim if succeeds {
+    every route: Route {
+      if is_pooled(route, result) or @has_pooled(route) {
+        (old self).has_pooled(route)
+          or (route == old @latest() and route != label.route and not (old self).can_end(route))
+      }
+    }
+  }
+
   if label.route < @route { fail OutOfOrder { latest: @route } }
   if label.route != @route { @move_to(label.route) }
 
@@ -89,6 +121,10 @@ export fn Bundler.push(edit self, label: Label) -> List<Bundle> fails OutOfOrder
 export fn Bundler.finish(take self) -> List<Bundle> {
   claim is_permutation(labels_in(result), old @held())
   claim end_within(old @limits(), result)
+  claim every route: Route {
+    if (old self).can_end(route) { not is_pooled(route, result) }
+  }
+
   claim have_true_slips(result, old @bundles_returned())
 
   @bench.close(edit @route_pool, edit @town_pool)
@@ -101,6 +137,11 @@ export fn Bundler.finish(take self) -> List<Bundle> {
 // Closes the pools that `next` lies outside of, and opens its own in their place.
 fn Bundler.move_to(edit self, next: Route) {
   claim is_permutation(@held(), old @held())
+  claim every route: Route {
+    if @has_pooled(route) {
+      (old self).has_pooled(route) or (route == old @route and not (old self).can_end(route))
+    }
+  }
 
   leaves_region = next.region != @route.region
   leaves_town = leaves_region or next.town != @route.town

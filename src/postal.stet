@@ -32,6 +32,17 @@ pub data Bundle { slip: Slip, labels: List<Label> }
 
 pub spec fn labels_in(bundles: [Bundle]) -> [Label] { bundles.flat_map(bundle => bundle.labels) }
 
+pub spec fn has_route(labels: [Label], route: Route) -> Bool {
+  any label in labels { label.route == route }
+}
+
+// Whether any of the route's labels is in a town bundle or a mixed one.
+pub spec fn is_pooled(route: Route, bundles: [Bundle]) -> Bool {
+  any bundle in bundles {
+    bundle.slip.destination is not :route(_) and has_route(bundle.labels, route)
+  }
+}
+
 // Whether each slip tells the truth, if `earlier` bundles were printed before these.
 pub spec fn have_true_slips(bundles: [Bundle], earlier: Int) -> Bool {
   every at, bundle in bundles {

@@ -1,6 +1,8 @@
 // Ties the labels that are waiting in a pool into numbered bundles.
 
-import ./postal { Bundle, Destination, Label, Slip, have_true_slips, labels_in }
+import ./postal {
+  Bundle, Destination, Label, Route, Slip, has_route, have_true_slips, is_pooled, labels_in,
+}
 import ./sizing { Limits, Run }
 
 // The labels that are waiting for a bundle to one destination, oldest first.
@@ -8,6 +10,12 @@ pub type Pool { pub readonly destination: Destination, labels: Deque<Label> = De
   claim every label in @waiting() { @destination.serves(label.route) }
 
 pub spec fn Pool.waiting(self) -> [Label] { @labels.items() }
+
+// Whether closing this pool could leave one of the route's labels outside a route bundle.
+pub spec fn Pool.may_pool(self, route: Route, limits: Limits) -> Bool {
+  has_route(@waiting(), route)
+    and not (@destination is :route(_) and limits.can_divide(@waiting().size))
+}
 
 pub fn Pool.new(take destination: Destination) -> Pool { Pool { destination } }
 
@@ -20,6 +28,11 @@ pub fn Pool.add(edit self, take label: Label) {
 fn Pool.empty_into(edit self, edit wider: Pool) {
   proved require every label in @waiting() { wider.destination.serves(label.route) }
   claim @waiting().size == 0 and wider.waiting() == old (wider.waiting() + @waiting())
+  claim every route: Route {
+    if has_route(wider.waiting(), route) {
+      old (has_route(wider.waiting(), route) or has_route(@waiting(), route))
+    }
+  }
 
   while @labels.pop_front() is some(label) { wider.add(label) }
 }
@@ -45,6 +58,21 @@ pub spec fn end_within(limits: Limits, bundles: [Bundle]) -> Bool {
   }
 }
 
+// Whether all that's newly pooled in `after` came from `pool`, which then can't be a route's own.
+pub spec fn pools_only_from(pool: Pool, before: [Bundle], after: [Bundle]) -> Bool {
+  every route: Route {
+    if is_pooled(route, after) and not is_pooled(route, before) {
+      pool.destination is not :route(_) and has_route(pool.waiting(), route)
+    }
+  }
+}
+
+pub spec fn has_routes_of(labels: [Label], others: [Label]) -> Bool {
+  every route: Route {
+    if has_route(others, route) { has_route(labels, route) }
+  }
+}
+
 pub fn Bench.new(limits: Limits) -> Bench { Bench { limits } }
 
 // Ties every bundle that the pool is ready to give.
@@ -53,14 +81,37 @@ pub fn Bench.tie_ready(edit self, edit pool: Pool, run: Run) {
   claim labels_in(@stack) + pool.waiting() == old (labels_in(@stack) + pool.waiting())
   claim if are_within(@limits, old @stack) { are_within(@limits, @stack) }
   claim if run is :ended { pool.labels.size < @limits.min }
+  claim if run is :ended and @limits.can_divide(old pool.labels.size) { pool.labels.size == 0 }
+  claim if run is :open {
+    @limits.stays_divisible(old pool.labels.size, pool.labels.size)
+  }
 
-  while @limits.next_size(pool.labels.size, run) is some(copies) { @tie(edit pool, copies) }
+  claim pools_only_from(old pool, old @stack, @stack)
+  claim has_routes_of(old pool.waiting(), pool.waiting())
+
+  while @limits.next_size(pool.labels.size, run) is some(copies) {
+    invariant pools_only_from(old pool, old @stack, @stack)
+    invariant has_routes_of(old pool.waiting(), pool.waiting())
+    invariant if run is :ended and @limits.can_divide(old pool.labels.size) {
+      @limits.can_divide(pool.labels.size)
+    }
+
+    @tie(edit pool, copies)
+  }
 }
 
 // Ends the pool's run, and passes on to `wider` the labels that are too few for a bundle.
 pub fn Bench.close(edit self, edit pool: Pool, edit wider: Pool) {
   proved require every label in pool.waiting() { wider.destination.serves(label.route) }
   claim pool.labels.size == 0
+  claim every route: Route {
+    if is_pooled(route, @stack) or has_route(wider.waiting(), route) {
+      old (is_pooled(route, @stack)
+        or has_route(wider.waiting(), route)
+        or pool.may_pool(route, @limits))
+    }
+  }
+
   claim is_permutation(
     labels_in(@stack) + wider.waiting(),
     old (labels_in(@stack) + pool.waiting() + wider.waiting()),
@@ -75,6 +126,7 @@ pub fn Bench.close(edit self, edit pool: Pool, edit wider: Pool) {
 // Ends the run of the widest pool, whose leftover has nowhere to go but a short bundle.
 pub fn Bench.close_last(edit self, edit pool: Pool) {
   proved require pool.destination is :mixed(_)
+  claim pools_only_from(old pool, old @stack, @stack)
   claim labels_in(@stack) == old (labels_in(@stack) + pool.waiting())
   claim if are_within(@limits, old @stack) { end_within(@limits, @stack) }
 
@@ -89,6 +141,9 @@ pub fn Bench.collect(edit self) -> List<Bundle> {
 }
 
 fn Bench.tie(edit self, edit pool: Pool, copies: Int) {
+  claim pools_only_from(old pool, old @stack, @stack)
+  claim has_routes_of(old pool.waiting(), pool.waiting())
+
   slip = Slip { number: @collected + @stack.size + 1, destination: pool.destination, copies }
   @stack.push(Bundle { slip, labels: take_oldest(edit pool.labels, copies) })
 }
@@ -96,6 +151,8 @@ fn Bench.tie(edit self, edit pool: Pool, copies: Int) {
 fn take_oldest(edit labels: Deque<Label>, count: Int) -> List<Label> {
   require 0 <= count <= labels.size
   claim result.size == count and result + labels.items() == old labels.items()
+  claim has_routes_of(old labels.items(), result)
+    and has_routes_of(old labels.items(), labels.items())
 
   var oldest = List<Label>()
   oldest.reserve_exact(count)
