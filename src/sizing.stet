@@ -16,7 +16,6 @@ pub proof fn every_division_is_seen(limits: Limits, sizes: [Int]) {
   claim limits.can_divide(sizes.sum())
 
   sum_bounds(sizes, size => size, limits.min, limits.max)
-  divides_into(limits, sizes.sum(), sizes.size)
 }
 
 // Whether a run that could be divided with `before` copies held still can with `after`, however
@@ -54,7 +53,6 @@ fn Limits.closing_size(self, held: Size) -> Int {
   claim if @can_divide(held) { @can_divide(held - result) }
 
   bundles = held.ceil_div(@max)
-  proof divides_into(self, held - held.ceil_div(bundles), bundles - 1)
   if held / bundles >= @min { held.ceil_div(bundles) } else { @max }
 }
 
@@ -74,22 +72,10 @@ fn Limits.bundles_in_reserve(self) -> Int {
   if room == 0 { 0 } else { (@min - 1).ceil_div(room) }
 }
 
-proof fn divides_into(limits: Limits, copies: Int, bundles: Int) {
-  claim if bundles >= 0 and bundles * limits.min <= copies <= bundles * limits.max {
-    limits.can_divide(copies)
-  }
-}
-
 // A full bundle can go if `reserve` bundles stay behind that have room for any leftover, or if no
 // bundle ever has room.
 proof fn reserve_is_enough(limits: Limits, held: Int, reserve: Int) {
   require reserve >= 0 and reserve * limits.min <= held - limits.max
   require limits.min == limits.max or reserve * (limits.max - limits.min) >= limits.min - 1
   claim limits.stays_divisible(held, held - limits.max)
-
-  prove every more: Size {
-    if limits.can_divide(held + more) { limits.can_divide(held - limits.max + more) }
-  } by {
-    divides_into(limits, held - limits.max + more, (held - limits.max + more) / limits.min)
-  }
 }

@@ -90,7 +90,10 @@ pub fn Bench.tie_ready(edit self, edit pool: Pool, run: Run) {
   claim has_routes_of(old pool.waiting(), pool.waiting())
 
   while @limits.next_size(pool.labels.size, run) is some(copies) {
+    // Each bundle comes from what was left in the pool,
     invariant pools_only_from(old pool, old @stack, @stack)
+
+    // and all that's left was there from the start.
     invariant has_routes_of(old pool.waiting(), pool.waiting())
     invariant if run is :ended and @limits.can_divide(old pool.labels.size) {
       @limits.can_divide(pool.labels.size)
