@@ -24,8 +24,10 @@
 ## Other rules
 - A route that can't be divided still gets as many full bundles as it can fill. Only its last
   labels, fewer than the minimum, are pooled. The same goes for a town's pool and a region's.
-- Bundles are as few as the limits allow. Those that are evened out differ by at most one copy, and
-  the larger come first.
+- Each route or pool is tied in as few bundles as the limits allow. Those that are evened out differ
+  by at most one copy, and the larger come first.
+- Printing order is the order in which bundles become ready. So a town's or a mixed bundle may come
+  between two routes, but never among one route's own bundles.
 - Labels keep the order that they were pushed in, within a bundle and within a route, so a carrier's
   walking order survives.
 - A pooled route may be split between bundles.

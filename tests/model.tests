@@ -82,6 +82,9 @@ fn check_mailing(fewest: Int, most: Int, labels: [Label]) {
 
   expect bundles.flat_map(bundle => bundle.labels).sorted_by(label => label.subscriber) == labels
 
+  // The sort is stable, so this shows that each route's labels are printed in the order pushed.
+  expect bundles.flat_map(bundle => bundle.labels).sorted_by(label => label.route) == labels
+
   routes = labels.group_by(label => label.route)
   var plan: Plan = Map()
   for at, bundle in bundles {
@@ -93,6 +96,11 @@ fn check_mailing(fewest: Int, most: Int, labels: [Label]) {
     for label in bundle.labels {
       run = routes.get(label.route) else panic("every label has a route")
       expect destination is :route(_) or not divides(fewest, most, run.size)
+    }
+
+    // Nothing comes between a route's own bundles.
+    if destination is :route(_) and plan.has(destination) {
+      expect bundles[at - 1].slip.destination == destination
     }
 
     plan.get_or_insert(destination, []).push(bundle.labels)
