@@ -34,3 +34,7 @@
 - Codes mean nothing to the library. An empty one is a code like any other, and the same route code
   in two towns names two routes, as the same town code in two regions names two towns.
 - Subscriber numbers aren't checked, and may repeat.
+- A slip's line writes its count with commas, and its bundle number without, as in
+  `Bundle 1000: MIXED, 1,000 copies`.
+- A slip's line gives each code as it is, even one that holds a `/` or a line break. Only the slip's
+  fields keep such codes apart.

@@ -25,6 +25,16 @@ pub spec fn Destination.serves(self, route: Route) -> Bool {
   }
 }
 
+// How a slip's line names the destination.
+pub spec fn Destination.wording(self) -> [u8] {
+  match self {
+    :route(route) => "ROUTE " + route.region + "/" + route.town + "/" + route.code
+    :town(town) => "TOWN " + town.region + "/" + town.code
+    :mixed(some(region)) => "MIXED " + region
+    :mixed(none) => "MIXED"
+  }
+}
+
 // A cover slip. `number` is the bundle's place in printing order, counted from 1.
 pub data Slip { number: Int, destination: Destination, copies: Int }
 
@@ -54,6 +64,10 @@ pub spec fn have_true_slips(bundles: [Bundle], earlier: Int) -> Bool {
 
 // Words the slip as one line, such as "Bundle 3: TOWN VT/05401, 12 copies".
 export fn Slip.line(self) -> Text {
+  spec count = decimal_with_commas(@copies) + if @copies == 1 { " copy" } else { " copies" }
+
+  claim result == "Bundle " + signed_decimal(@number) + ": " + @destination.wording() + ", " + count
+
   heading = match @destination {
     :route(route) => "ROUTE {route.region}/{route.town}/{route.code}"
     :town(town) => "TOWN {town.region}/{town.code}"

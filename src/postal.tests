@@ -11,6 +11,20 @@ test "a slip's line gives its number, its destination and its count" {
   expect line_for(:mixed(none), 1) == "Bundle 3: MIXED, 1 copy"
 }
 
+test "a slip's count has commas, and its number has none" {
+  expect line_for(:mixed(none), 999) == "Bundle 3: MIXED, 999 copies"
+  expect Slip { number: 1000, destination: :mixed(none), copies: 1000 }.line()
+    == "Bundle 1000: MIXED, 1,000 copies"
+  expect Slip { number: 1_234_567, destination: :mixed(none), copies: 1_000_001 }.line()
+    == "Bundle 1234567: MIXED, 1,000,001 copies"
+}
+
+test "a slip's line gives each code as it is" {
+  expect line_for(:mixed(""), 2) == "Bundle 3: MIXED , 2 copies"
+  expect line_for(:town(Town { region: " vd", code: "Écublens/1" }), 2)
+    == "Bundle 3: TOWN  vd/Écublens/1, 2 copies"
+}
+
 fn at(region: Str, town: Str, code: Str) -> Route { Route { region, town, code } }
 
 test "postal order goes by region, then town, then route, byte by byte" {
