@@ -69,6 +69,36 @@ test "a bundle is returned by the first push that makes it safe" {
   expect bundler.push(label_for("N/1/B")).map(bundle => bundle.labels.size) == [20]
 }
 
+// Pushes so many copies to a route, and returns the slips that the last push gives. The earlier
+// ones have to give none.
+fn slips_on_last(edit bundler: Bundler, path: Str, copies: Int) -> List<Text> {
+  for _ in 1..copies { expect bundler.push(label_for(path)).is_empty() }
+  bundler.push(label_for(path)).map(bundle => bundle.slip.line())
+}
+
+test "a town's bundle goes once its pool has enough, while the town is still open" {
+  // With these limits, a full bundle can go when 8 labels are waiting.
+  var bundler = Bundler.new(3, 5)
+  for code in ["A", "B", "C", "D"] {
+    expect slips_on_last(edit bundler, "N/1/{code}", 2).is_empty()
+  }
+
+  expect slips_on_last(edit bundler, "N/1/E", 1) == ["Bundle 1: TOWN N/1, 5 copies"]
+  expect slips_on_last(edit bundler, "N/1/E", 7) == ["Bundle 2: ROUTE N/1/E, 5 copies"]
+  expect slips_on_last(edit bundler, "N/2/A", 1)
+    == ["Bundle 3: ROUTE N/1/E, 3 copies", "Bundle 4: TOWN N/1, 3 copies"]
+}
+
+test "one push can release bundles from several pools, the narrowest first" {
+  var bundler = Bundler.new(2, 2)
+  for path in ["M/1/A", "N/1/A", "N/2/A", "N/2/B"] {
+    expect slips_on_last(edit bundler, path, 1).is_empty()
+  }
+
+  expect slips_on_last(edit bundler, "S/1/A", 1)
+    == ["Bundle 1: TOWN N/2, 2 copies", "Bundle 2: MIXED, 2 copies"]
+}
+
 test "a label that's out of order is refused, and the mailing goes on" {
   var bundler = Bundler.new(2, 5)
   label = label_for("N/2/B")

@@ -1,4 +1,5 @@
 // Checks whole mailings against the rules, and against a slow model that sees every label at once.
+// The model says which call returns each bundle, and in what order.
 
 import /bundler { Bundler }
 import /src/postal { Bundle, Destination, Label, Route, Slip, Town }
@@ -12,11 +13,22 @@ fn divides(fewest: Int, most: Int, copies: Int) -> Bool {
   false
 }
 
+// The fewest copies that have to be held for a full bundle to go, however many more may come. The
+// search can start where it does because `fewest` bundles have room for any leftover, if any have.
+fn look_ahead(fewest: Int, most: Int) -> Int {
+  for copies in reverse most..most + fewest * fewest {
+    if divides(fewest, most, copies) and not divides(fewest, most, copies - most) {
+      return copies + 1
+    }
+  }
+
+  most
+}
+
 // The sizes of a run's bundles, which leave out the copies that are pooled.
-fn model_sizes(fewest: Int, most: Int, copies: Int) -> List<Int> {
+fn model_sizes(fewest: Int, most: Int, enough: Int, copies: Int) -> List<Int> {
   var sizes = List<Int>(), left = copies
-  while left >= most
-      and (not divides(fewest, most, left) or is_never_regretted(fewest, most, left)) {
+  while left >= most and (left >= enough or not divides(fewest, most, left)) {
     sizes.push(most)
     left -= most
   }
@@ -29,38 +41,53 @@ fn model_sizes(fewest: Int, most: Int, copies: Int) -> List<Int> {
   sizes + hands
 }
 
-fn is_never_regretted(fewest: Int, most: Int, held: Int) -> Bool {
-  for copies in held..=held + most * most {
-    if divides(fewest, most, copies) and not divides(fewest, most, copies - most) { return false }
-  }
-
-  true
-}
-
 fn destinations(route: Route) -> List<Destination> {
   town = Town { region: route.region, code: route.town }
   [:route(route), :town(town), :mixed(route.region), :mixed(none)]
 }
 
-// The labels of each destination's bundles, in order.
-type Plan = Map<Destination, List<List<Label>>>
+// Each call takes two ticks. The runs that it ends do so in the first, and its label comes in the
+// second. Call n pushes label n, and the call after the last label is `finish`.
+data Arrival { label: Label, tick: Int }
+data Ready { destination: Destination, labels: List<Label>, tick: Int }
 
-fn model_plan(fewest: Int, most: Int, labels: [Label]) -> Plan {
-  var plan: Plan = Map(), waiting = copy labels
+// The bundles that each call should return.
+fn model_calls(fewest: Int, most: Int, labels: [Label]) -> List<List<Bundle>> {
+  var ends = Map<Destination, Int>(), waiting = List<Arrival>()
+  for call, label in labels {
+    waiting.push(Arrival { label, tick: 2 * call + 1 })
+    for destination in destinations(label.route) { ends[destination] = 2 * (call + 1) }
+  }
+
+  enough = look_ahead(fewest, most)
+  var ready = List<Ready>()
   for level in 0..4 {
-    for destination, run in waiting.take().group_by(label => destinations(label.route)[level]) {
+    for destination, run in waiting.take().group_by(each => destinations(each.label.route)[level]) {
+      end = ends.get(destination) else panic("every run ends")
       var at = 0
-      for size in model_sizes(fewest, most, run.size) {
-        plan.get_or_insert(destination, []).push(run[at..at + size])
+      for size in model_sizes(fewest, most, enough, run.size) {
+        tick = run.get(at + enough - 1)?.tick else end
+        ready.push(Ready { destination, labels: run[at..at + size].map(each => each.label), tick })
         at += size
       }
 
-      waiting.extend(run[at..])
+      for each in run[at..] { waiting.push(Arrival { ..each, tick: end }) }
     }
   }
 
-  if not waiting.is_empty() { plan.get_or_insert(:mixed(none), []).push(waiting) }
-  plan
+  if not waiting.is_empty() {
+    rest = waiting.map(each => each.label)
+    ready.push(Ready { destination: :mixed(none), labels: rest, tick: 2 * labels.size })
+  }
+
+  // The sort is stable, so among bundles that are ready together, the narrower come first.
+  var calls = List.filled(labels.size + 1, List<Bundle>())
+  for at, each in ready.sorted_by(bundle => bundle.tick) {
+    slip = Slip { number: at + 1, destination: each.destination, copies: each.labels.size }
+    calls[each.tick / 2].push(Bundle { slip, labels: each.labels })
+  }
+
+  calls
 }
 
 // Makes a run of labels for each count, with `width` routes in a town and towns in a region.
@@ -77,16 +104,26 @@ fn labels_for(counts: [Int], width: Int) -> List<Label> {
 
 fn check_mailing(fewest: Int, most: Int, labels: [Label]) {
   var bundler = Bundler.new(fewest, most), bundles = List<Bundle>()
-  for label in labels { bundles.append(bundler.push(label)) }
-  bundles.append(bundler.finish())
+  calls = model_calls(fewest, most, labels)
+  for call, label in labels {
+    returned = bundler.push(label)
+    expect returned == calls[call]
+    bundles.append(returned)
+  }
 
+  rest = bundler.finish()
+  expect rest == calls[labels.size]
+  check_rules(fewest, most, labels, bundles + rest)
+}
+
+fn check_rules(fewest: Int, most: Int, labels: [Label], bundles: [Bundle]) {
   expect bundles.flat_map(bundle => bundle.labels).sorted_by(label => label.subscriber) == labels
 
   // The sort is stable, so this shows that each route's labels are printed in the order pushed.
   expect bundles.flat_map(bundle => bundle.labels).sorted_by(label => label.route) == labels
 
   routes = labels.group_by(label => label.route)
-  var plan: Plan = Map()
+  var seen = Set<Destination>()
   for at, bundle in bundles {
     Slip { number, destination, copies } = bundle.slip
     expect number == at + 1 and copies == bundle.labels.size
@@ -99,14 +136,12 @@ fn check_mailing(fewest: Int, most: Int, labels: [Label]) {
     }
 
     // Nothing comes between a route's own bundles.
-    if destination is :route(_) and plan.has(destination) {
+    if destination is :route(_) and seen.has(destination) {
       expect bundles[at - 1].slip.destination == destination
     }
 
-    plan.get_or_insert(destination, []).push(bundle.labels)
+    seen.add(destination)
   }
-
-  expect plan == model_plan(fewest, most, labels)
 }
 
 test "every short route, under all small limits" {
