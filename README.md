@@ -62,11 +62,16 @@ as its calls return:
 - Slips are numbered from 1 in printing order. Each has its bundle's count, and a destination that
   includes every label in the bundle.
 
-It's also proved that a refused label changes nothing.
+It's also proved that a refused label changes nothing, and that a slip's line words its fields as
+shown above.
 
-The rest is only tested. A slow model checks that bundles are as few and as even as NOTES.md says,
-that labels keep their order, and that leftovers go to the narrowest pool that can bundle them. That
-the look ahead is no longer than it has to be is tried for all limits up to 9. Examples cover the
-slip's wording and how codes compare. The C interface and the demo are tested under sanitizers, the
-interface with mailings of a million labels. That calls end without a panic isn't proved either, and
-a few internal counts are checked at run time.
+The rest is only tested:
+
+- A slow model says what each call should return, with minimums up to 125. That checks when a bundle
+  is returned and in what order, that bundles are as few and as even as NOTES.md says, that labels
+  keep their order, and that leftovers go to the narrowest pool that can bundle them.
+- Examples cover how codes compare.
+- The C interface and the demo are tested under sanitizers, the interface with mailings of a million
+  labels.
+
+That calls end without a panic isn't proved, and a few internal counts are checked at run time.

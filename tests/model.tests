@@ -1,6 +1,7 @@
 // Checks whole mailings against the rules, and against a slow model that sees every label at once.
 // The model says which call returns each bundle, and in what order.
 
+import random
 import /bundler { Bundler }
 import /src/postal { Bundle, Destination, Label, Route, Slip, Town }
 
@@ -164,4 +165,35 @@ type Width = Int where 1 <= it <= 5
 
 test "generated mailings" (fewest: Minimum, room: Room, counts: List<Count>, width: Width) {
   check_mailing(fewest, fewest + room, labels_for(counts.map(count => Int(count)), width))
+}
+
+// Makes about 12,000 copies. Most routes are too short for a bundle, so that the pools fill up, and
+// the rest are within a copy of a count where the rules change.
+fn awkward_counts(fewest: Int, most: Int, seed: u64) -> List<Int> {
+  edges = [fewest, most, most + fewest, 2 * most, look_ahead(fewest, most)]
+  var rng = random.new(seed), counts = List<Int>()
+  while counts.sum() < 12_000 {
+    edge = edges[rng.below(edges.size)]
+    counts.push(if rng.below(8) == 0 { edge - 1 + rng.below(3) } else { rng.below(fewest) })
+  }
+
+  counts
+}
+
+test "limits that a real paper might have" {
+  (fewest, most) = each((10, 50), (15, 20), (24, 25), (25, 25), (50, 200), (125, 150))
+  check_mailing(fewest, most, labels_for(awkward_counts(fewest, most, 1), each(1, 4, 10)))
+}
+
+type LargeMinimum = Int where 10 <= it <= 80
+type LargeRoom = Int where 0 <= it <= 120
+
+test "generated mailings with large limits" (
+  fewest: LargeMinimum,
+  room: LargeRoom,
+  width: Width,
+  seed: u64,
+) {
+  most = fewest + room
+  check_mailing(fewest, most, labels_for(awkward_counts(fewest, most, seed), 2 * width))
 }
