@@ -52,8 +52,9 @@ Include bundler.h, and start from [hosts/c/mailroom.c](hosts/c/mailroom.c).
 ## What's proved, and what's tested
 
 [proved.stet](proved.stet) proves these for a whole mailing, with any limits and any labels, as long
-as its calls return:
+as memory doesn't run out:
 
+- Every call ends, and none panics.
 - It's refused exactly when the limits are bad or the labels are out of order.
 - Every label lands in exactly one bundle.
 - No bundle exceeds the maximum, and none is empty.
@@ -74,4 +75,6 @@ The rest is only tested:
 - The C interface and the demo are tested under sanitizers, the interface with mailings of a million
   labels.
 
-That calls end without a panic isn't proved, and a few internal counts are checked at run time.
+The proofs stop at the C interface, so they don't cover a code that isn't UTF-8, or a bad pointer. A
+mailing of more than 2^56 bundles is too long for the whole-mailing proofs, and is stopped by a check
+at run time. That's the only panic that any order of calls can reach.

@@ -2,7 +2,7 @@
 
 import ./src/postal { Bundle, Label, Route, Town, has_route, have_true_slips, is_pooled, labels_in }
 import ./src/sizing { Limits }
-import ./src/tying { Bench, Pool, are_within, end_within }
+import ./src/tying { Bench, Pool, are_within, end_within, out_of_bundle_numbers }
 
 // The minimum is below 1, or above the maximum.
 pub data BadLimits { min: Int, max: Int }
@@ -59,6 +59,8 @@ pub spec fn Bundler.can_end(self, route: Route) -> Bool {
 
 // Begins a mailing whose bundles have from `min` to `max` copies.
 export fn Bundler.new(min: Int, max: Int) -> Bundler fails BadLimits {
+  claim never panics
+  claim terminates
   claim succeeds == (1 <= min <= max)
   claim if succeeds { result.limits().min == min and result.limits().max == max }
   claim if succeeds { result.latest().is_blank() and result.held().size == 0 }
@@ -81,6 +83,8 @@ export fn Bundler.new(min: Int, max: Int) -> Bundler fails BadLimits {
 // Adds the next label in postal order, and returns the bundles that are now ready, in printing
 // order. Most calls return none. A label that's refused changes nothing, so the mailing can go on.
 export fn Bundler.push(edit self, label: Label) -> List<Bundle> fails OutOfOrder {
+  claim never panics except [out_of_bundle_numbers]
+  claim terminates
   claim fails == (label.route < old @latest())
   claim if fails { identical(self, old self) }
   claim if succeeds { @latest() == label.route and @limits() == old @limits() }
@@ -119,6 +123,8 @@ export fn Bundler.push(edit self, label: Label) -> List<Bundle> fails OutOfOrder
 
 // Ends the mailing, and returns the rest of its bundles, in printing order. This frees the bundler.
 export fn Bundler.finish(take self) -> List<Bundle> {
+  claim never panics except [out_of_bundle_numbers]
+  claim terminates
   claim is_permutation(labels_in(result), old @held())
   claim end_within(old @limits(), result)
   claim every route: Route {

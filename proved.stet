@@ -6,6 +6,10 @@ import ./src/sizing { Limits }
 
 // Makes the calls that a mailroom does, and returns every bundle in printing order.
 pub fn mail(fewest: Int, most: Int, labels: [Label]) -> List<Bundle> {
+  // Every call ends, and none panics.
+  claim terminates
+  claim never panics
+
   // A mailing is refused only for bad limits, or for labels that are out of order.
   claim succeeds == (1 <= fewest <= most and is_in_postal_order(labels))
 

@@ -66,6 +66,8 @@ pub spec fn have_true_slips(bundles: [Bundle], earlier: Int) -> Bool {
 export fn Slip.line(self) -> Text {
   spec count = decimal_with_commas(@copies) + if @copies == 1 { " copy" } else { " copies" }
 
+  claim never panics
+  claim terminates
   claim result == "Bundle " + signed_decimal(@number) + ": " + @destination.wording() + ", " + count
 
   heading = match @destination {

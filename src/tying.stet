@@ -90,6 +90,8 @@ pub fn Bench.tie_ready(edit self, edit pool: Pool, run: Run) {
   claim has_routes_of(old pool.waiting(), pool.waiting())
 
   while @limits.next_size(pool.labels.size, run) is some(copies) {
+    decreases pool.labels.size
+
     // Each bundle comes from what was left in the pool,
     invariant pools_only_from(old pool, old @stack, @stack)
 
@@ -139,9 +141,12 @@ pub fn Bench.close_last(edit self, edit pool: Pool) {
 
 // Removes the stacked bundles, and returns them in printing order.
 pub fn Bench.collect(edit self) -> List<Bundle> {
-  @collected += @stack.size
+  @collected = Size.of(@collected + @stack.size) else out_of_bundle_numbers()
   @stack.take()
 }
+
+// This takes more than 2^56 bundles in one mailing, and is the only panic that the claims allow.
+pub fn out_of_bundle_numbers() -> never { panic("the mailing has too many bundles to number") }
 
 fn Bench.tie(edit self, edit pool: Pool, copies: Int) {
   claim pools_only_from(old pool, old @stack, @stack)
