@@ -26,6 +26,12 @@ pub unique type Bundler {
   claim @region_pool.destination is :mixed(some(_)) and @region_pool.destination.serves(@route)
   claim @last_pool.destination is :mixed(none)
 
+  // No pool holds back a full bundle that it could give.
+  claim @limits().must_wait(@route_pool.waiting().size)
+  claim @limits().must_wait(@town_pool.waiting().size)
+  claim @limits().must_wait(@region_pool.waiting().size)
+  claim @limits().must_wait(@last_pool.waiting().size)
+
 pub spec fn Bundler.limits(self) -> Limits { @bench.limits }
 pub spec fn Bundler.latest(self) -> Route { @route }
 pub spec fn Bundler.bundles_returned(self) -> Int { @bench.collected }

@@ -26,6 +26,23 @@ pub spec fn Limits.stays_divisible(self, before: Int, after: Int) -> Bool {
   }
 }
 
+// A number of copies with no upper limit. Close limits can need a look ahead that an Int can't
+// hold.
+pub spec data Copies { count: Int }
+
+// Whether the run could end at a length that can be divided, but not once a full bundle has gone.
+pub spec fn Limits.could_regret_full_bundle(self, held: Int) -> Bool {
+  opaque
+  any total: Copies {
+    total.count >= held and @can_divide(total.count) and not @can_divide(total.count - @max)
+  }
+}
+
+// Whether an open run has a reason to hold this many copies.
+pub spec fn Limits.must_wait(self, held: Int) -> Bool {
+  held < @max or @could_regret_full_bundle(held)
+}
+
 // Whether more copies may still join a run.
 pub type Run = open | ended
 
@@ -38,6 +55,11 @@ pub fn Limits.next_size(self, held: Size, run: Run) -> Int? {
   // Tying the bundle never spoils a run that can be divided, however many more copies come.
   claim if result is some(size) and @can_divide(held) { @can_divide(held - size) }
   claim if result is some(size) and run is :open { @stays_divisible(held, held - size) }
+
+  // An open run gives only full bundles, and holds one back exactly while it has to.
+  claim if run is :open {
+    result == if @must_wait(held) { none } else { @max }
+  }
 
   match run {
     :open => if @can_spare_full_bundle(held) { @max } else { none }
@@ -62,6 +84,14 @@ fn Limits.can_spare_full_bundle(self, held: Size) -> Bool {
     reserve_is_enough(self, held, (held - @max) / @min)
   }
 
+  claim if result { not @must_wait(held) } by {
+    reserve_is_enough(self, held, (held - @max) / @min)
+  }
+
+  claim if not result and held >= @max { @could_regret_full_bundle(held) } by {
+    reserve_is_needed(self, held, @bundles_in_reserve())
+  }
+
   held >= @max and (held - @max) / @min >= @bundles_in_reserve()
 }
 
@@ -78,4 +108,17 @@ proof fn reserve_is_enough(limits: Limits, held: Int, reserve: Int) {
   require reserve >= 0 and reserve * limits.min <= held - limits.max
   require limits.min == limits.max or reserve * (limits.max - limits.min) >= limits.min - 1
   claim limits.stays_divisible(held, held - limits.max)
+  claim not limits.could_regret_full_bundle(held)
+}
+
+// With less than the reserve behind a full bundle, the run could end one copy short of it.
+proof fn reserve_is_needed(limits: Limits, held: Int, reserve: Int) {
+  require limits.min < limits.max and (reserve - 1) * (limits.max - limits.min) < limits.min - 1
+  require reserve * (limits.max - limits.min) >= limits.min - 1
+  require 0 <= held - limits.max < reserve * limits.min
+  claim limits.could_regret_full_bundle(held)
+
+  total = Copies { count: limits.max + reserve * limits.min - 1 }
+  prove limits.can_divide(total.count)
+  prove not limits.can_divide(total.count - limits.max)
 }

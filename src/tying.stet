@@ -84,6 +84,7 @@ pub fn Bench.tie_ready(edit self, edit pool: Pool, run: Run) {
   claim if run is :ended and @limits.can_divide(old pool.labels.size) { pool.labels.size == 0 }
   claim if run is :open {
     @limits.stays_divisible(old pool.labels.size, pool.labels.size)
+      and @limits.must_wait(pool.labels.size)
   }
 
   claim pools_only_from(old pool, old @stack, @stack)
@@ -108,7 +109,7 @@ pub fn Bench.tie_ready(edit self, edit pool: Pool, run: Run) {
 // Ends the pool's run, and passes on to `wider` the labels that are too few for a bundle.
 pub fn Bench.close(edit self, edit pool: Pool, edit wider: Pool) {
   proved require every label in pool.waiting() { wider.destination.serves(label.route) }
-  claim pool.labels.size == 0
+  claim pool.labels.size == 0 and @limits.must_wait(wider.labels.size)
   claim every route: Route {
     if is_pooled(route, @stack) or has_route(wider.waiting(), route) {
       old (is_pooled(route, @stack)
