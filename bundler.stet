@@ -1,6 +1,9 @@
 // Groups a sorted stream of subscriber labels into route, town and mixed bundles.
 
-import ./src/postal { Bundle, Label, Route, Town, has_route, have_true_slips, is_pooled, labels_in }
+import ./src/postal {
+  Bundle, Destination, Label, Route, Town, copies_inside, has_route, have_true_slips, is_pooled,
+  labels_in,
+}
 import ./src/sizing { Limits }
 import ./src/tying { Bench, Pool, are_within, end_within, out_of_bundle_numbers }
 
@@ -45,6 +48,17 @@ pub spec fn Bundler.held(self) -> [Label] {
     + @last_pool.waiting()
 }
 
+// How many held labels are in the pools and bundles for `place`, and for those inside it.
+pub spec fn Bundler.held_inside(self, place: Destination) -> Int {
+  copies_inside(place, @bench.stack)
+    + @route_pool.waiting_inside(place)
+    + @town_pool.waiting_inside(place)
+    + @region_pool.waiting_inside(place)
+    + @last_pool.waiting_inside(place)
+}
+
+pub spec fn Bundler.has_returned_all_bundles(self) -> Bool { @bench.stack.size == 0 }
+
 // Whether any of the route's held labels has been pooled.
 pub spec fn Bundler.has_pooled(self, route: Route) -> Bool {
   is_pooled(route, @bench.stack)
@@ -70,7 +84,9 @@ export fn Bundler.new(min: Int, max: Int) -> Bundler fails BadLimits {
   claim succeeds == (1 <= min <= max)
   claim if succeeds { result.limits().min == min and result.limits().max == max }
   claim if succeeds { result.latest().is_blank() and result.held().size == 0 }
-  claim if succeeds { result.bundles_returned() == 0 }
+  claim if succeeds {
+    result.bundles_returned() == 0 and result.has_returned_all_bundles()
+  }
 
   if not 1 <= min <= max { fail BadLimits { min, max } }
 
@@ -101,6 +117,16 @@ export fn Bundler.push(edit self, label: Label) -> List<Bundle> fails OutOfOrder
   claim if succeeds { are_within(@limits(), result) }
   claim if succeeds { have_true_slips(result, old @bundles_returned()) }
   claim if succeeds { @bundles_returned() == old @bundles_returned() + result.size }
+
+  claim if succeeds { @has_returned_all_bundles() }
+  claim if succeeds {
+    every place: Destination {
+      if not place.is_behind(label.route) {
+        copies_inside(place, result) + @held_inside(place)
+          == old @held_inside(place) + Int(place.serves(label.route))
+      }
+    }
+  }
 
   // The label's route stays divisible, and another is pooled only if it ends and can't be divided.
   claim if succeeds {
@@ -148,10 +174,17 @@ export fn Bundler.finish(take self) -> List<Bundle> {
 
 // Closes the pools that `next` lies outside of, and opens its own in their place.
 fn Bundler.move_to(edit self, next: Route) {
+  proved require @route < next
   claim is_permutation(@held(), old @held())
   claim every route: Route {
     if @has_pooled(route) {
       (old self).has_pooled(route) or (route == old @route and not (old self).can_end(route))
+    }
+  }
+
+  claim every place: Destination {
+    if place.serves(next) or not place.serves(old @route) {
+      @held_inside(place) == old @held_inside(place)
     }
   }
 

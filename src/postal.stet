@@ -25,6 +25,26 @@ pub spec fn Destination.serves(self, route: Route) -> Bool {
   }
 }
 
+// Whether `other` is this destination, or a narrower one inside it.
+pub spec fn Destination.covers(self, other: Destination) -> Bool {
+  match other {
+    :route(route) => @serves(route)
+    :town(town) => self == other or self == :mixed(town.region) or self is :mixed(none)
+    :mixed(_) => self == other or self is :mixed(none)
+  }
+}
+
+// Whether a mailing that has reached `route` is past all of this destination's routes.
+pub spec fn Destination.is_behind(self, route: Route) -> Bool {
+  match self {
+    :route(own) => own < route
+    :town(town) =>
+      town.region < route.region or (town.region == route.region and town.code < route.town)
+    :mixed(some(region)) => region < route.region
+    :mixed(none) => false
+  }
+}
+
 // How a slip's line names the destination.
 pub spec fn Destination.wording(self) -> [u8] {
   match self {
@@ -41,6 +61,11 @@ pub data Slip { number: Int, destination: Destination, copies: Int }
 pub data Bundle { slip: Slip, labels: List<Label> }
 
 pub spec fn labels_in(bundles: [Bundle]) -> [Label] { bundles.flat_map(bundle => bundle.labels) }
+
+// The copies in bundles to `place`, and to the narrower destinations inside it.
+pub spec fn copies_inside(place: Destination, bundles: [Bundle]) -> Int {
+  bundles.sum(bundle => if place.covers(bundle.slip.destination) { bundle.labels.size } else { 0 })
+}
 
 pub spec fn has_route(labels: [Label], route: Route) -> Bool {
   any label in labels { label.route == route }

@@ -1,7 +1,8 @@
 // Ties the labels that are waiting in a pool into numbered bundles.
 
 import ./postal {
-  Bundle, Destination, Label, Route, Slip, has_route, have_true_slips, is_pooled, labels_in,
+  Bundle, Destination, Label, Route, Slip, copies_inside, has_route, have_true_slips, is_pooled,
+  labels_in,
 }
 import ./sizing { Limits, Run }
 
@@ -10,6 +11,10 @@ pub type Pool { pub readonly destination: Destination, labels: Deque<Label> = De
   claim every label in @waiting() { @destination.serves(label.route) }
 
 pub spec fn Pool.waiting(self) -> [Label] { @labels.items() }
+
+pub spec fn Pool.waiting_inside(self, place: Destination) -> Int {
+  if place.covers(@destination) { @waiting().size } else { 0 }
+}
 
 // Whether closing this pool could leave one of the route's labels outside a route bundle.
 pub spec fn Pool.may_pool(self, route: Route, limits: Limits) -> Bool {
@@ -67,6 +72,19 @@ pub spec fn pools_only_from(pool: Pool, before: [Bundle], after: [Bundle]) -> Bo
   }
 }
 
+// Whether the bundles that `after` adds to `before` have so many copies, all for `destination`.
+pub spec fn adds_copies(
+  destination: Destination,
+  copies: Int,
+  before: [Bundle],
+  after: [Bundle],
+) -> Bool {
+  every place: Destination {
+    copies_inside(place, after)
+      == copies_inside(place, before) + if place.covers(destination) { copies } else { 0 }
+  }
+}
+
 pub spec fn has_routes_of(labels: [Label], others: [Label]) -> Bool {
   every route: Route {
     if has_route(others, route) { has_route(labels, route) }
@@ -89,6 +107,7 @@ pub fn Bench.tie_ready(edit self, edit pool: Pool, run: Run) {
 
   claim pools_only_from(old pool, old @stack, @stack)
   claim has_routes_of(old pool.waiting(), pool.waiting())
+  claim adds_copies(pool.destination, old pool.labels.size - pool.labels.size, old @stack, @stack)
 
   while @limits.next_size(pool.labels.size, run) is some(copies) {
     decreases pool.labels.size
@@ -98,6 +117,12 @@ pub fn Bench.tie_ready(edit self, edit pool: Pool, run: Run) {
 
     // and all that's left was there from the start.
     invariant has_routes_of(old pool.waiting(), pool.waiting())
+    invariant adds_copies(
+      pool.destination,
+      old pool.labels.size - pool.labels.size,
+      old @stack,
+      @stack,
+    )
     invariant if run is :ended and @limits.can_divide(old pool.labels.size) {
       @limits.can_divide(pool.labels.size)
     }
@@ -123,6 +148,16 @@ pub fn Bench.close(edit self, edit pool: Pool, edit wider: Pool) {
     old (labels_in(@stack) + pool.waiting() + wider.waiting()),
   )
   claim if are_within(@limits, old @stack) { are_within(@limits, @stack) }
+
+  // No copy enters or leaves a place that has both pools, or neither.
+  claim every place: Destination {
+    if place.covers(pool.destination) == place.covers(wider.destination) {
+      copies_inside(place, @stack) + wider.waiting_inside(place)
+        == old (
+          copies_inside(place, @stack) + pool.waiting_inside(place) + wider.waiting_inside(place)
+        )
+    }
+  }
 
   @tie_ready(edit pool, :ended)
   pool.empty_into(edit wider)
@@ -152,6 +187,7 @@ pub fn out_of_bundle_numbers() -> never { panic("the mailing has too many bundle
 fn Bench.tie(edit self, edit pool: Pool, copies: Int) {
   claim pools_only_from(old pool, old @stack, @stack)
   claim has_routes_of(old pool.waiting(), pool.waiting())
+  claim adds_copies(pool.destination, copies, old @stack, @stack)
 
   slip = Slip { number: @collected + @stack.size + 1, destination: pool.destination, copies }
   @stack.push(Bundle { slip, labels: take_oldest(edit pool.labels, copies) })
