@@ -20,6 +20,8 @@
 4. Only the final mixed bundle may fall below the minimum.
 5. A cover slip never sends a paper to the wrong place, or miscounts its bundle.
 6. A full bundle is held back only while tying it could leave an undersized leftover.
+7. Each route, town and region bundles as many of the labels that reach it as the limits allow.
+8. Every call ends, and no limits or labels that the library accepts make it panic.
 
 ## Other rules
 - A route that can't be divided still gets as many full bundles as it can fill. Only its last

@@ -62,6 +62,8 @@ as memory doesn't run out:
 - Only the final bundle may fall below the minimum, and then it's a mixed one.
 - Slips are numbered from 1 in printing order. Each has its bundle's count, and a destination that
   includes every label in the bundle.
+- Leftovers go to the narrowest pool that can bundle them. Of the labels that reach a route, a town
+  or a region, no choice of bundles there could pass fewer on, and it's always fewer than the minimum.
 - After each push, the copies that are waiting for a route, town or mixed bundle are either too few
   for a full one, or tying one could leave a leftover that waiting would have avoided.
 
@@ -71,8 +73,8 @@ shown above.
 The rest is only tested:
 
 - A slow model says what each call should return, with minimums up to 125. That checks the printing
-  order, that bundles are as few and as even as NOTES.md says, that labels
-  keep their order, and that leftovers go to the narrowest pool that can bundle them.
+  order, that bundles are as few and as even as NOTES.md says, that labels keep their order, and that
+  those that are pooled are the last of their run.
 - Examples cover how codes compare.
 - The C interface and the demo are tested under sanitizers, the interface with mailings of a million
   labels.

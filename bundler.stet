@@ -1,8 +1,8 @@
 // Groups a sorted stream of subscriber labels into route, town and mixed bundles.
 
 import ./src/postal {
-  Bundle, Destination, Label, Route, Town, copies_inside, has_route, have_true_slips, is_pooled,
-  labels_in,
+  Bundle, Destination, Label, Route, Town, copies_inside, copies_to, has_route, have_true_slips,
+  is_pooled, labels_in,
 }
 import ./src/sizing { Limits }
 import ./src/tying { Bench, Pool, are_within, end_within, out_of_bundle_numbers }
@@ -48,6 +48,14 @@ pub spec fn Bundler.held(self) -> [Label] {
     + @last_pool.waiting()
 }
 
+// How many labels are waiting for a bundle to `place`.
+pub spec fn Bundler.waiting_for(self, place: Destination) -> Int {
+  @route_pool.waiting_for(place)
+    + @town_pool.waiting_for(place)
+    + @region_pool.waiting_for(place)
+    + @last_pool.waiting_for(place)
+}
+
 // How many held labels are in the pools and bundles for `place`, and for those inside it.
 pub spec fn Bundler.held_inside(self, place: Destination) -> Int {
   copies_inside(place, @bench.stack)
@@ -55,6 +63,14 @@ pub spec fn Bundler.held_inside(self, place: Destination) -> Int {
     + @town_pool.waiting_inside(place)
     + @region_pool.waiting_inside(place)
     + @last_pool.waiting_inside(place)
+}
+
+// Whether `bundles`, which are all that remain for `place`, pass on as few of its labels as they
+// can.
+pub spec fn Bundler.is_ended_well(self, place: Destination, bundles: [Bundle]) -> Bool {
+  passed_on = @held_inside(place) - copies_inside(place, bundles)
+  @limits().ends_well(@waiting_for(place), copies_to(place, bundles), passed_on)
+    and (place.serves(@route) or (passed_on == 0 and copies_to(place, bundles) == 0))
 }
 
 pub spec fn Bundler.has_returned_all_bundles(self) -> Bool { @bench.stack.size == 0 }
@@ -128,6 +144,17 @@ export fn Bundler.push(edit self, label: Label) -> List<Bundle> fails OutOfOrder
     }
   }
 
+  claim if succeeds and (old self).has_returned_all_bundles() {
+    every place: Destination {
+      if place.is_behind(label.route) {
+        (old self).is_ended_well(place, result)
+      } else {
+        @limits()
+          .goes_on_well(old @waiting_for(place), copies_to(place, result), @waiting_for(place))
+      }
+    }
+  }
+
   // The label's route stays divisible, and another is pooled only if it ends and can't be divided.
   claim if succeeds {
     @limits().stays_divisible(old @waiting_on(label.route) + 1, @waiting_on(label.route))
@@ -164,6 +191,11 @@ export fn Bundler.finish(take self) -> List<Bundle> {
   }
 
   claim have_true_slips(result, old @bundles_returned())
+  claim if (old self).has_returned_all_bundles() {
+    every place: Destination {
+      place is :mixed(none) or (old self).is_ended_well(place, result)
+    }
+  }
 
   @bench.close(edit @route_pool, edit @town_pool)
   @bench.close(edit @town_pool, edit @region_pool)
@@ -185,6 +217,20 @@ fn Bundler.move_to(edit self, next: Route) {
   claim every place: Destination {
     if place.serves(next) or not place.serves(old @route) {
       @held_inside(place) == old @held_inside(place)
+    }
+  }
+
+  claim if (old self).has_returned_all_bundles() {
+    every place: Destination {
+      if place.is_behind(next) {
+        (old self).is_ended_well(place, @bench.stack)
+      } else {
+        @limits().goes_on_well(
+          old @waiting_for(place),
+          copies_to(place, @bench.stack),
+          @waiting_for(place),
+        )
+      }
     }
   }
 

@@ -2,9 +2,10 @@
 
 import ./bundler { Bundler }
 import ./src/postal {
-  Bundle, Destination, Label, Route, Town, copies_inside, have_true_slips, is_pooled, labels_in,
+  Bundle, Destination, Label, Route, Town, copies_inside, copies_to, have_true_slips, is_pooled,
+  labels_in,
 }
-import ./src/sizing { Limits }
+import ./src/sizing { Limits, steps_add_up }
 
 // Makes the calls that a mailroom does, and returns every bundle in printing order.
 pub fn mail(fewest: Int, most: Int, labels: [Label]) -> List<Bundle> {
@@ -88,6 +89,43 @@ pub fn mail(fewest: Int, most: Int, labels: [Label]) -> List<Bundle> {
   bundles
 }
 
+// Makes the same calls as `mail`. The pools' rule has its own function so that both proofs stay
+// quick.
+pub fn mail_through_pools(fewest: Int, most: Int, labels: [Label]) -> List<Bundle> {
+  // Each route, town and region bundles as many of the labels that reach it as the limits allow.
+  claim if succeeds {
+    every place: Destination {
+      place is :mixed(none)
+        or passes_on_fewest(Limits { min: fewest, max: most }, place, labels, result)
+    }
+  }
+
+  // The paper never pays a wider bundle's postage on enough labels to make a narrower one.
+  claim if succeeds {
+    every place: Destination {
+      place is :mixed(none) or copies_left(place, labels, result) < fewest
+    }
+  }
+
+  var mailing = Bundler.new(fewest, most)
+  bundles = push_all(edit mailing, labels)
+  spec before = mailing
+  rest = mailing.finish()
+  prove every place: Destination {
+    place is :mixed(none) or passes_on_fewest(before.limits(), place, labels, bundles + rest)
+  } by {
+    steps_add_up(
+      before.limits(),
+      copies_to(place, bundles),
+      before.waiting_for(place),
+      copies_to(place, rest),
+      before.held_inside(place) - copies_inside(place, rest),
+    )
+  }
+
+  bundles + rest
+}
+
 // Pushes the labels that a mailing begins with, and returns the bundles that those calls do.
 pub fn mail_so_far(fewest: Int, most: Int, labels: [Label]) -> List<Bundle> {
   // A full bundle is held back only while tying it could leave an undersized leftover.
@@ -105,17 +143,51 @@ pub fn mail_so_far(fewest: Int, most: Int, labels: [Label]) -> List<Bundle> {
       and limits.must_wait(for_mailing - for_region)
   }
 
-  var mailing = Bundler.new(fewest, most), bundles = List<Bundle>()
+  var mailing = Bundler.new(fewest, most)
+  push_all(edit mailing, labels)
+}
+
+fn push_all(edit mailing: Bundler, labels: [Label]) -> List<Bundle> {
+  proved require mailing.latest().is_blank()
+    and mailing.held().size == 0
+    and mailing.has_returned_all_bundles()
+  claim if succeeds {
+    mailing.limits() == old mailing.limits() and mailing.has_returned_all_bundles()
+  }
+
+  claim if succeeds and labels.last() is some(label) { mailing.latest() == label.route }
+  claim if succeeds {
+    every place: Destination { is_on_course(mailing, place, labels, result) }
+  }
+
+  var bundles = List<Bundle>()
   for at, label in labels {
-    invariant mailing.limits().min == fewest and mailing.limits().max == most
+    invariant mailing.limits() == old mailing.limits() and mailing.has_returned_all_bundles()
     invariant at == 0 or mailing.latest() == labels[at - 1].route
-    invariant mailing.has_returned_all_bundles()
-    invariant every place: Destination {
-      place.is_behind(mailing.latest())
-        or copies_left(place, labels[..at], bundles) == mailing.held_inside(place)
+    invariant every place: Destination { is_on_course(mailing, place, labels[..at], bundles) }
+
+    spec before = mailing
+    returned = mailing.push(label)
+    prove every place: Destination {
+      is_on_course(mailing, place, labels[..at + 1], bundles + returned)
+    } by {
+      steps_add_up(
+        before.limits(),
+        copies_to(place, bundles),
+        before.waiting_for(place),
+        copies_to(place, returned),
+        before.held_inside(place) - copies_inside(place, returned),
+      )
+      steps_add_up(
+        before.limits(),
+        copies_to(place, bundles),
+        before.waiting_for(place),
+        copies_to(place, returned),
+        mailing.waiting_for(place),
+      )
     }
 
-    bundles.append(mailing.push(label))
+    bundles.append(returned)
   }
 
   bundles
@@ -124,6 +196,34 @@ pub fn mail_so_far(fewest: Int, most: Int, labels: [Label]) -> List<Bundle> {
 // How many labels for `place` aren't in a bundle to it, or to a narrower destination.
 pub spec fn copies_left(place: Destination, labels: [Label], bundles: [Bundle]) -> Int {
   labels.count(label => place.serves(label.route)) - copies_inside(place, bundles)
+}
+
+// Whether no choice of bundles for `place` could leave fewer of its labels to a wider pool.
+pub spec fn passes_on_fewest(
+  limits: Limits,
+  place: Destination,
+  labels: [Label],
+  bundles: [Bundle],
+) -> Bool {
+  passed_on = copies_left(place, labels, bundles)
+  reached = copies_to(place, bundles) + passed_on
+  reached >= 0 and passed_on == limits.least_leftover(reached)
+}
+
+// Whether `place` has passed on as few labels as it could or, if it hasn't ended, whether it still
+// can.
+spec fn is_on_course(
+  mailing: Bundler,
+  place: Destination,
+  labels: [Label],
+  bundles: [Bundle],
+) -> Bool {
+  if place.is_behind(mailing.latest()) {
+    passes_on_fewest(mailing.limits(), place, labels, bundles)
+  } else {
+    copies_left(place, labels, bundles) == mailing.held_inside(place)
+      and mailing.limits().loses_nothing(copies_to(place, bundles), mailing.waiting_for(place))
+  }
 }
 
 pub spec fn is_in_postal_order(labels: [Label]) -> Bool {

@@ -34,6 +34,13 @@ pub spec fn Destination.covers(self, other: Destination) -> Bool {
   }
 }
 
+// `covers` agrees with `serves`, and of two destinations for one route, just one covers the other.
+pub proof fn destinations_nest(one: Destination, other: Destination, route: Route) {
+  require other.serves(route)
+  claim one.serves(route) or not one.covers(other)
+  claim if one.serves(route) and one != other { one.covers(other) != other.covers(one) }
+}
+
 // Whether a mailing that has reached `route` is past all of this destination's routes.
 pub spec fn Destination.is_behind(self, route: Route) -> Bool {
   match self {
@@ -61,6 +68,10 @@ pub data Slip { number: Int, destination: Destination, copies: Int }
 pub data Bundle { slip: Slip, labels: List<Label> }
 
 pub spec fn labels_in(bundles: [Bundle]) -> [Label] { bundles.flat_map(bundle => bundle.labels) }
+
+pub spec fn copies_to(place: Destination, bundles: [Bundle]) -> Int {
+  bundles.sum(bundle => if bundle.slip.destination == place { bundle.labels.size } else { 0 })
+}
 
 // The copies in bundles to `place`, and to the narrower destinations inside it.
 pub spec fn copies_inside(place: Destination, bundles: [Bundle]) -> Int {

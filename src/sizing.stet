@@ -43,6 +43,88 @@ pub spec fn Limits.must_wait(self, held: Int) -> Bool {
   held < @max or @could_regret_full_bundle(held)
 }
 
+// The fewest of the copies that bundles within the limits have to leave over.
+pub spec fn Limits.least_leftover(self, copies: Int) -> Int {
+  opaque
+
+  claim if copies >= 0 { 0 <= result <= copies and result < @min }
+  claim if copies >= 0 { (result == 0) == @can_divide(copies) }
+
+  if @can_divide(copies) { 0 } else { copies % @max }
+}
+
+// No choice of bundles leaves fewer copies over than `least_leftover` says.
+pub proof fn no_division_leaves_less(limits: Limits, copies: Int, sizes: [Int]) {
+  require every size in sizes { limits.min <= size <= limits.max }
+  require sizes.sum() <= copies
+  claim copies - sizes.sum() >= limits.least_leftover(copies)
+
+  sum_bounds(sizes, size => size, limits.min, limits.max)
+}
+
+// Whether a run that has `tied` some copies and `held` the rest will leave no more over than if it
+// had held them all, however many more come.
+pub spec fn Limits.loses_nothing(self, tied: Int, held: Int) -> Bool {
+  opaque
+  every rest: Copies {
+    if rest.count >= held {
+      @least_leftover(tied + rest.count) == @least_leftover(rest.count)
+    }
+  }
+}
+
+// Whether an open run that had `held` copies, and may have gained more, did well to tie `tied` and
+// keep `left`.
+pub spec fn Limits.goes_on_well(self, held: Int, tied: Int, left: Int) -> Bool {
+  tied + left >= held and @loses_nothing(tied, left)
+}
+
+// The same, for a run that has ended and passed `left` on.
+pub spec fn Limits.ends_well(self, held: Int, tied: Int, left: Int) -> Bool {
+  tied + left >= held and left == @least_leftover(tied + left)
+}
+
+pub proof fn tying_nothing_loses_nothing(limits: Limits, held: Int) {
+  about limits.loses_nothing(0, held)
+  claim limits.loses_nothing(0, held)
+}
+
+pub proof fn ending_loses_nothing(limits: Limits, tied: Int, held: Int) {
+  about limits.loses_nothing(tied, held)
+  claim if limits.loses_nothing(tied, held) {
+    limits.least_leftover(tied + held) == limits.least_leftover(held)
+  }
+
+  leftover_is_kept(limits, tied, held, Copies { count: held })
+}
+
+// A step of a run that goes well by itself also goes well with the `earlier` copies that were tied.
+pub proof fn steps_add_up(limits: Limits, earlier: Int, held: Int, tied: Int, left: Int) {
+  claim if limits.loses_nothing(earlier, held) and limits.goes_on_well(held, tied, left) {
+    limits.loses_nothing(earlier + tied, left)
+  } by {
+    prove every rest: Copies {
+      if rest.count >= left {
+        limits.least_leftover(earlier + tied + rest.count) == limits.least_leftover(rest.count)
+      }
+    } by {
+      leftover_is_kept(limits, earlier, held, Copies { count: tied + rest.count })
+    }
+  }
+
+  claim if limits.loses_nothing(earlier, held) and limits.ends_well(held, tied, left) {
+    left == limits.least_leftover(earlier + tied + left)
+  } by {
+    leftover_is_kept(limits, earlier, held, Copies { count: tied + left })
+  }
+}
+
+proof fn leftover_is_kept(limits: Limits, tied: Int, held: Int, rest: Copies) {
+  claim if limits.loses_nothing(tied, held) and rest.count >= held {
+    limits.least_leftover(tied + rest.count) == limits.least_leftover(rest.count)
+  }
+}
+
 // Whether more copies may still join a run.
 pub type Run = open | ended
 
@@ -55,6 +137,10 @@ pub fn Limits.next_size(self, held: Size, run: Run) -> Int? {
   // Tying the bundle never spoils a run that can be divided, however many more copies come.
   claim if result is some(size) and @can_divide(held) { @can_divide(held - size) }
   claim if result is some(size) and run is :open { @stays_divisible(held, held - size) }
+
+  // Nor does it add to the leftover of one that can't.
+  claim if result is some(size) { @least_leftover(held - size) == @least_leftover(held) }
+  claim if result is some(size) and run is :open { @loses_nothing(size, held - size) }
 
   // An open run gives only full bundles, and holds one back exactly while it has to.
   claim if run is :open {
@@ -73,6 +159,7 @@ fn Limits.closing_size(self, held: Size) -> Int {
   require held >= @min
   claim @min <= result <= @max and result <= held
   claim if @can_divide(held) { @can_divide(held - result) }
+  claim @least_leftover(held - result) == @least_leftover(held)
 
   bundles = held.ceil_div(@max)
   if held / bundles >= @min { held.ceil_div(bundles) } else { @max }
@@ -84,7 +171,7 @@ fn Limits.can_spare_full_bundle(self, held: Size) -> Bool {
     reserve_is_enough(self, held, (held - @max) / @min)
   }
 
-  claim if result { not @must_wait(held) } by {
+  claim if result { not @must_wait(held) and @loses_nothing(@max, held - @max) } by {
     reserve_is_enough(self, held, (held - @max) / @min)
   }
 
@@ -109,6 +196,7 @@ proof fn reserve_is_enough(limits: Limits, held: Int, reserve: Int) {
   require limits.min == limits.max or reserve * (limits.max - limits.min) >= limits.min - 1
   claim limits.stays_divisible(held, held - limits.max)
   claim not limits.could_regret_full_bundle(held)
+  claim limits.loses_nothing(limits.max, held - limits.max)
 }
 
 // With less than the reserve behind a full bundle, the run could end one copy short of it.

@@ -1,16 +1,20 @@
 // Ties the labels that are waiting in a pool into numbered bundles.
 
 import ./postal {
-  Bundle, Destination, Label, Route, Slip, copies_inside, has_route, have_true_slips, is_pooled,
-  labels_in,
+  Bundle, Destination, Label, Route, Slip, copies_inside, copies_to, has_route, have_true_slips,
+  is_pooled, labels_in,
 }
-import ./sizing { Limits, Run }
+import ./sizing { Limits, Run, steps_add_up }
 
 // The labels that are waiting for a bundle to one destination, oldest first.
 pub type Pool { pub readonly destination: Destination, labels: Deque<Label> = Deque() }
   claim every label in @waiting() { @destination.serves(label.route) }
 
 pub spec fn Pool.waiting(self) -> [Label] { @labels.items() }
+
+pub spec fn Pool.waiting_for(self, place: Destination) -> Int {
+  if place == @destination { @waiting().size } else { 0 }
+}
 
 pub spec fn Pool.waiting_inside(self, place: Destination) -> Int {
   if place.covers(@destination) { @waiting().size } else { 0 }
@@ -80,8 +84,10 @@ pub spec fn adds_copies(
   after: [Bundle],
 ) -> Bool {
   every place: Destination {
-    copies_inside(place, after)
-      == copies_inside(place, before) + if place.covers(destination) { copies } else { 0 }
+    to_place = if place == destination { copies } else { 0 }
+    inside_place = if place.covers(destination) { copies } else { 0 }
+    copies_to(place, after) == copies_to(place, before) + to_place
+      and copies_inside(place, after) == copies_inside(place, before) + inside_place
   }
 }
 
@@ -103,6 +109,14 @@ pub fn Bench.tie_ready(edit self, edit pool: Pool, run: Run) {
   claim if run is :open {
     @limits.stays_divisible(old pool.labels.size, pool.labels.size)
       and @limits.must_wait(pool.labels.size)
+  }
+
+  claim if run is :ended {
+    pool.labels.size == @limits.least_leftover(old pool.labels.size)
+  }
+
+  claim if run is :open {
+    @limits.loses_nothing(old pool.labels.size - pool.labels.size, pool.labels.size)
   }
 
   claim pools_only_from(old pool, old @stack, @stack)
@@ -127,6 +141,14 @@ pub fn Bench.tie_ready(edit self, edit pool: Pool, run: Run) {
       @limits.can_divide(pool.labels.size)
     }
 
+    invariant @limits.least_leftover(pool.labels.size)
+      == @limits.least_leftover(old pool.labels.size)
+    invariant if run is :open {
+      @limits.loses_nothing(old pool.labels.size - pool.labels.size, pool.labels.size)
+    }
+
+    spec held = pool.labels.size
+    proof steps_add_up(@limits, old pool.labels.size - held, held, copies, held - copies)
     @tie(edit pool, copies)
   }
 }
@@ -149,14 +171,23 @@ pub fn Bench.close(edit self, edit pool: Pool, edit wider: Pool) {
   )
   claim if are_within(@limits, old @stack) { are_within(@limits, @stack) }
 
-  // No copy enters or leaves a place that has both pools, or neither.
+  // The pool passes on as few as it can, and `wider` ties only what it can spare.
+  spec passed_on = old @limits.least_leftover(pool.labels.size)
+  claim @limits.loses_nothing(
+    old wider.labels.size + passed_on - wider.labels.size,
+    wider.labels.size,
+  )
   claim every place: Destination {
-    if place.covers(pool.destination) == place.covers(wider.destination) {
-      copies_inside(place, @stack) + wider.waiting_inside(place)
-        == old (
-          copies_inside(place, @stack) + pool.waiting_inside(place) + wider.waiting_inside(place)
-        )
-    }
+    to_pool = old pool.labels.size - passed_on
+    to_wider = old wider.labels.size + passed_on - wider.labels.size
+    copies_to(place, @stack)
+        == copies_to(place, old @stack)
+          + (if place == pool.destination { to_pool } else { 0 })
+          + (if place == wider.destination { to_wider } else { 0 })
+      and copies_inside(place, @stack)
+        == copies_inside(place, old @stack)
+          + (if place.covers(pool.destination) { to_pool } else { 0 })
+          + (if place.covers(wider.destination) { to_wider } else { 0 })
   }
 
   @tie_ready(edit pool, :ended)
@@ -169,6 +200,7 @@ pub fn Bench.close_last(edit self, edit pool: Pool) {
   proved require pool.destination is :mixed(_)
   claim pools_only_from(old pool, old @stack, @stack)
   claim labels_in(@stack) == old (labels_in(@stack) + pool.waiting())
+  claim adds_copies(pool.destination, old pool.labels.size, old @stack, @stack)
   claim if are_within(@limits, old @stack) { end_within(@limits, @stack) }
 
   @tie_ready(edit pool, :ended)
