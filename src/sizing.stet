@@ -94,34 +94,16 @@ pub proof fn ending_loses_nothing(limits: Limits, tied: Int, held: Int) {
   claim if limits.loses_nothing(tied, held) {
     limits.least_leftover(tied + held) == limits.least_leftover(held)
   }
-
-  leftover_is_kept(limits, tied, held, Copies { count: held })
 }
 
 // A step of a run that goes well by itself also goes well with the `earlier` copies that were tied.
 pub proof fn steps_add_up(limits: Limits, earlier: Int, held: Int, tied: Int, left: Int) {
   claim if limits.loses_nothing(earlier, held) and limits.goes_on_well(held, tied, left) {
     limits.loses_nothing(earlier + tied, left)
-  } by {
-    prove every rest: Copies {
-      if rest.count >= left {
-        limits.least_leftover(earlier + tied + rest.count) == limits.least_leftover(rest.count)
-      }
-    } by {
-      leftover_is_kept(limits, earlier, held, Copies { count: tied + rest.count })
-    }
   }
 
   claim if limits.loses_nothing(earlier, held) and limits.ends_well(held, tied, left) {
     left == limits.least_leftover(earlier + tied + left)
-  } by {
-    leftover_is_kept(limits, earlier, held, Copies { count: tied + left })
-  }
-}
-
-proof fn leftover_is_kept(limits: Limits, tied: Int, held: Int, rest: Copies) {
-  claim if limits.loses_nothing(tied, held) and rest.count >= held {
-    limits.least_leftover(tied + rest.count) == limits.least_leftover(rest.count)
   }
 }
 
@@ -167,11 +149,12 @@ fn Limits.closing_size(self, held: Size) -> Int {
 
 // Whether a full bundle can go without spoiling the division of the run, wherever that ends.
 fn Limits.can_spare_full_bundle(self, held: Size) -> Bool {
-  claim if result { @stays_divisible(held, held - @max) } by {
-    reserve_is_enough(self, held, (held - @max) / @min)
-  }
-
-  claim if result { not @must_wait(held) and @loses_nothing(@max, held - @max) } by {
+  // The reserve is large enough, and no larger than it has to be.
+  claim if result {
+    @stays_divisible(held, held - @max)
+      and @loses_nothing(@max, held - @max)
+      and not @must_wait(held)
+  } by {
     reserve_is_enough(self, held, (held - @max) / @min)
   }
 

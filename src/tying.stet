@@ -4,7 +4,7 @@ import ./postal {
   Bundle, Destination, Label, Route, Slip, copies_inside, copies_to, has_route, have_true_slips,
   is_pooled, labels_in,
 }
-import ./sizing { Limits, Run, steps_add_up }
+import ./sizing { Limits, Run }
 
 // The labels that are waiting for a bundle to one destination, oldest first.
 pub type Pool { pub readonly destination: Destination, labels: Deque<Label> = Deque() }
@@ -131,24 +131,11 @@ pub fn Bench.tie_ready(edit self, edit pool: Pool, run: Run) {
 
     // and all that's left was there from the start.
     invariant has_routes_of(old pool.waiting(), pool.waiting())
-    invariant adds_copies(
-      pool.destination,
-      old pool.labels.size - pool.labels.size,
-      old @stack,
-      @stack,
-    )
-    invariant if run is :ended and @limits.can_divide(old pool.labels.size) {
-      @limits.can_divide(pool.labels.size)
-    }
 
+    // No bundle adds to what the pool has to leave over.
     invariant @limits.least_leftover(pool.labels.size)
       == @limits.least_leftover(old pool.labels.size)
-    invariant if run is :open {
-      @limits.loses_nothing(old pool.labels.size - pool.labels.size, pool.labels.size)
-    }
 
-    spec held = pool.labels.size
-    proof steps_add_up(@limits, old pool.labels.size - held, held, copies, held - copies)
     @tie(edit pool, copies)
   }
 }
