@@ -66,6 +66,7 @@ as memory doesn't run out:
   or a region, no choice of bundles there could pass fewer on, and it's always fewer than the minimum.
 - After each push, the copies that are waiting for a route, town or mixed bundle are either too few
   for a full one, or tying one could leave a leftover that waiting would have avoided.
+- Once a push has left a route, a town or a region behind, all of its own bundles have been returned.
 
 It's also proved that a refused label changes nothing, and that a slip's line words its fields as
 shown above.

@@ -134,6 +134,8 @@ export fn Bundler.push(edit self, label: Label) -> List<Bundle> fails OutOfOrder
   claim if succeeds { have_true_slips(result, old @bundles_returned()) }
   claim if succeeds { @bundles_returned() == old @bundles_returned() + result.size }
 
+  // No bundle stays on the bench, and a label leaves a place's pools only in a bundle, until it
+  // ends.
   claim if succeeds { @has_returned_all_bundles() }
   claim if succeeds {
     every place: Destination {
@@ -144,6 +146,7 @@ export fn Bundler.push(edit self, label: Label) -> List<Bundle> fails OutOfOrder
     }
   }
 
+  // A place that ends passes on as few labels as it can, and any other ties only what it can spare.
   claim if succeeds and (old self).has_returned_all_bundles() {
     every place: Destination {
       if place.is_behind(label.route) {

@@ -143,6 +143,15 @@ pub fn mail_so_far(fewest: Int, most: Int, labels: [Label]) -> List<Bundle> {
       and limits.must_wait(for_mailing - for_region)
   }
 
+  // A route, town or region that has ended holds nothing back.
+  claim if succeeds and labels.last() is some(latest) {
+    every place: Destination {
+      if place.is_behind(latest.route) {
+        passes_on_fewest(Limits { min: fewest, max: most }, place, labels, result)
+      }
+    }
+  }
+
   var mailing = Bundler.new(fewest, most)
   push_all(edit mailing, labels)
 }

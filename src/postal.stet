@@ -52,6 +52,12 @@ pub spec fn Destination.is_behind(self, route: Route) -> Bool {
   }
 }
 
+// `is_behind` agrees with `serves` and with postal order.
+pub proof fn places_fall_behind(place: Destination, route: Route, later: Route) {
+  require place.serves(route) and route <= later
+  claim place.is_behind(later) == not place.serves(later)
+}
+
 // How a slip's line names the destination.
 pub spec fn Destination.wording(self) -> [u8] {
   match self {
