@@ -124,8 +124,34 @@ static void test_refusals(void) {
   bundler_drop_BundleList(&rest);
 }
 
+// Pushes the label until a call stops, and checks that a mailing beside it is unharmed. The stopped
+// mailing has a heap of its own, so its memory is freed.
+static void test_stopped_mailing(const char *region, int expected_status) {
+  bundler_Bundler other = begin(1, 5);
+  bundler_BundleListOrOutOfOrder pushed = push(&other, 7, 0);
+  bundler_drop_BundleList(&pushed.ok);
+
+  bundler_Heap heap = {.limit = 1 << 20};
+  bundler_BundlerOrBadLimits made;
+  int status = bundler_TRY(&heap, made = bundler_Bundler_new(1, label_count));
+  assert(status == bundler_RETURNED && made.kind == bundler_BundlerOrBadLimits_ok);
+
+  bundler_Label label = {.route = {borrow(region), borrow("1"), borrow("A")}};
+  for (int i = 0; i < label_count && status == bundler_RETURNED; i++) {
+    status = bundler_TRY(&heap, pushed = bundler_Bundler_push(&made.ok, &label));
+  }
+  assert(status == expected_status);
+
+  bundler_BundleList rest = bundler_Bundler_finish((bundler_BundlerTaken){&other});
+  assert(rest.size == 1 && rest.data[0].slip.number == 1 && rest.data[0].labels.size == 1);
+  assert(rest.data[0].labels.data[0].subscriber == 7);
+  bundler_drop_BundleList(&rest);
+}
+
 int main(void) {
   test_refusals();
+  test_stopped_mailing("N\xff", bundler_PANICKED);
+  test_stopped_mailing("N", bundler_OUT_OF_MEMORY);
   test_large_mailing(10, 50, 400);
   test_large_mailing(10, 12, 6);
 
