@@ -21,7 +21,7 @@
 5. A cover slip never sends a paper to the wrong place, or miscounts its bundle.
 6. A full bundle is held back only while tying it could leave an undersized leftover.
 7. Each route, town and region bundles as many of the labels that reach it as the limits allow.
-8. Every call ends, and no limits or labels that the library accepts make it panic.
+8. Every call ends. None panics, unless a code isn't UTF-8, or memory or bundle numbers run out.
 
 ## Other rules
 - A route that can't be divided still gets as many full bundles as it can fill. Only its last
@@ -29,7 +29,8 @@
 - Each route or pool is tied in as few bundles as the limits allow. Those that are evened out differ
   by at most one copy, and the larger come first.
 - Printing order is the order in which bundles become ready. So a town's or a mixed bundle may come
-  between two routes, but never among one route's own bundles.
+  between two routes, but never among one route's own bundles. When a push ends a route, the
+  bundles that this releases come narrowest first, and before any for the new route.
 - Labels keep the order that they were pushed in, within a bundle and within a route, so a carrier's
   walking order survives.
 - A pooled route may be split between bundles.

@@ -45,7 +45,8 @@ Include bundler.h, and start from [hosts/c/mailroom.c](hosts/c/mailroom.c).
 - A label is one copy. It has your own subscriber number, and codes for its region, town and route.
   Sort by those three codes, as `strcmp` compares them.
 - Codes have to be UTF-8. One that isn't, or a lack of memory, aborts the process unless the call is
-  inside `bundler_TRY`. There it loses only the mailing.
+  inside `bundler_TRY`. There it loses only the mailing, whose memory is freed if it has its own
+  `bundler_Heap`.
 - Text that the library returns has a size, and no zero byte after it.
 - Use a bundler from one thread at a time.
 
@@ -63,23 +64,28 @@ as memory doesn't run out:
 - Slips are numbered from 1 in printing order. Each has its bundle's count, and a destination that
   includes every label in the bundle.
 - Leftovers go to the narrowest pool that can bundle them. Of the labels that reach a route, a town
-  or a region, no choice of bundles there could pass fewer on, and it's always fewer than the minimum.
+  or a region, fewer than the minimum are passed on, and no other choice of that place's bundles
+  would pass on fewer.
 - After each push, the copies that are waiting for a route, town or mixed bundle are either too few
   for a full one, or tying one could leave a leftover that waiting would have avoided.
-- Once a push has left a route, a town or a region behind, all of its own bundles have been returned.
+- Once a push has left a route, a town or a region behind, all of its bundles have been returned.
 
-It's also proved that a refused label changes nothing, and that a slip's line words its fields as
-shown above.
+It's also proved that a refused label changes nothing, and that `Slip_line` always returns, with the
+slip's fields worded as above.
 
 The rest is only tested:
 
 - A slow model says what each call should return, with minimums up to 125. That checks the printing
-  order, that bundles are as few and as even as NOTES.md says, that labels keep their order, and that
-  those that are pooled are the last of their run.
+  order, that bundles are as few and as even as NOTES.md says, that labels keep their order, and
+  that those that are pooled are the last of their run.
 - Examples cover how codes compare.
-- The C interface and the demo are tested under sanitizers, the interface with mailings of a million
-  labels.
+- The C interface and the demo are tested under sanitizers. The interface's tests include mailings
+  of a million labels, and calls that stop for a bad code or a lack of memory.
 
-The proofs stop at the C interface, so they don't cover a code that isn't UTF-8, or a bad pointer. A
-mailing of more than 2^56 bundles is too long for the whole-mailing proofs, and is stopped by a check
-at run time. That's the only panic that any order of calls can reach.
+Where the proofs stop:
+
+- They begin inside the C interface. That a code is UTF-8 is checked at run time, and pointers and
+  sizes are taken on trust.
+- They don't limit time or memory. Close limits, such as 999 to 1000, can hold a whole route.
+- A whole mailing is a list, so it has at most 2^48 labels. Beyond that, each call is still proved
+  to end, and its only possible panic is a run-time check that bundle numbers stay within 2^56.
