@@ -37,6 +37,8 @@ expect_refusal() {
 expect_refusal three 5 '' 2 'usage: mailroom MIN MAX < LABELS'
 expect_refusal 6 5 '' 2 'the limits need 1 <= MIN <= MAX'
 expect_refusal 3 5 '1 NH 03301\n' 1 'line 1: expected SUBSCRIBER REGION TOWN ROUTE'
+expect_refusal 1 5 '1 NH 03301 C001\0002 NH 03301 C001\n' 1 \
+  'line 1: expected SUBSCRIBER REGION TOWN ROUTE'
 expect_refusal 3 5 '1 VT 05401 C002\n2 NH 03301 C001\n' 1 'line 2: out of postal order'
 expect_refusal 3 5 '9 NH \377 C001\n' 1 \
   "subscriber 9: Where at the boundary: the host's value isn't of its type"
