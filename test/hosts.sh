@@ -25,6 +25,9 @@ Bundle 5: MIXED, 1 copy
   114
 END
 
+compile mailroom_tests
+dist/mailroom_tests dist/mailroom
+
 # Usage: expect_refusal MIN MAX INPUT EXIT_CODE MESSAGE
 expect_refusal() {
   code=0

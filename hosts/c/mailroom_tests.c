@@ -1,0 +1,95 @@
+// Runs the demo on damaged input, and checks that it only mails what its lines say.
+
+#undef NDEBUG
+#include <assert.h>
+#include <ctype.h>
+#include <stdbool.h>
+#include <stdio.h>
+#include <stdlib.h>
+#include <string.h>
+#include <sys/wait.h>
+#include <unistd.h>
+
+static const char *mailroom;
+
+typedef struct {
+  int exit_code;
+  char printed[1000], error[1000];
+} Outcome;
+
+static void read_and_close(FILE *file, char *text, size_t capacity) {
+  rewind(file);
+  size_t size = fread(text, 1, capacity - 1, file);
+  text[size] = '\0';
+  fclose(file);
+}
+
+// Runs the demo with limits of 1 to `max`. The input has to fit in a pipe.
+static Outcome run(const char *max, const char *input, size_t size) {
+  int ends[2];
+  FILE *printed = tmpfile(), *error = tmpfile();
+  assert(printed && error && pipe(ends) == 0);
+  assert(write(ends[1], input, size) == (ssize_t)size);
+  close(ends[1]);
+
+  pid_t child = fork();
+  assert(child >= 0);
+  if (child == 0) {
+    dup2(ends[0], STDIN_FILENO);
+    dup2(fileno(printed), STDOUT_FILENO);
+    dup2(fileno(error), STDERR_FILENO);
+    execl(mailroom, mailroom, "1", max, (char *)NULL);
+    _exit(127);
+  }
+
+  int status;
+  assert(waitpid(child, &status, 0) == child && WIFEXITED(status));
+  close(ends[0]);
+
+  Outcome outcome = {.exit_code = WEXITSTATUS(status)};
+  read_and_close(printed, outcome.printed, sizeof outcome.printed);
+  read_and_close(error, outcome.error, sizeof outcome.error);
+  return outcome;
+}
+
+static void expect(Outcome outcome, int exit_code, const char *printed, const char *error) {
+  if (outcome.exit_code == exit_code && strcmp(outcome.printed, printed) == 0 &&
+      strcmp(outcome.error, error) == 0) {
+    return;
+  }
+
+  fprintf(stderr, "expected exit code %d, and:\n%s%s", exit_code, printed, error);
+  fprintf(stderr, "got %d, and:\n%s%s", outcome.exit_code, outcome.printed, outcome.error);
+  exit(1);
+}
+
+// Puts the byte inside one of a line's four words. It has to reach the printer, or be refused.
+static void test_byte_in_word(int byte, int word) {
+  char line[] = "111 NNN TTT RRR\n";
+  line[4 * word + 1] = (char)byte;
+  Outcome outcome = run("5", line, sizeof line - 1);
+
+  bool is_separator = byte == 0 || byte == ' ' || byte == '\t' || byte == '\r' || byte == '\n';
+  if (byte == '\n' && word == 3) {
+    expect(outcome, 1, "", "line 2: expected SUBSCRIBER REGION TOWN ROUTE\n");
+  } else if (is_separator || (word == 0 && !isdigit(byte))) {
+    expect(outcome, 1, "", "line 1: expected SUBSCRIBER REGION TOWN ROUTE\n");
+  } else if (byte > 127) {
+    expect(outcome, 1, "",
+           "subscriber 111: Where at the boundary: the host's value isn't of its type\n");
+  } else {
+    char bundle[100];
+    snprintf(bundle, sizeof bundle, "Bundle 1: ROUTE %.3s/%.3s/%.3s, 1 copy\n  %.3s\n", line + 4,
+             line + 8, line + 12, line);
+    expect(outcome, 0, bundle, "");
+  }
+}
+
+int main(int argc, char **argv) {
+  assert(argc == 2);
+  mailroom = argv[1];
+
+  for (int byte = 0; byte < 256; byte++) {
+    for (int word = 0; word < 4; word++) test_byte_in_word(byte, word);
+  }
+}
