@@ -19,7 +19,9 @@ static bool parse_number(const char *text, int64_t *number) {
 }
 
 // Reads "SUBSCRIBER REGION TOWN ROUTE". The label points into `line`.
-static bool parse_label(char *line, bundler_Label *label) {
+static bool parse_label(char *line, size_t size, bundler_Label *label) {
+  if (memchr(line, '\0', size)) return false;  // It would hide the rest of the line from strtok.
+
   const char *blanks = " \t\r\n";
   char *words[4];
   for (int i = 0; i < 4; i++) {
@@ -55,9 +57,9 @@ static void print_and_free(bundler_BundleList bundles) {
 }
 
 // Pushes a line's label, and prints the bundles that are ready. Returns what was wrong, or NULL.
-static const char *mail_line(bundler_Bundler *bundler, char *line) {
+static const char *mail_line(bundler_Bundler *bundler, char *line, size_t size) {
   bundler_Label label;
-  if (!parse_label(line, &label)) return "expected SUBSCRIBER REGION TOWN ROUTE";
+  if (!parse_label(line, size, &label)) return "expected SUBSCRIBER REGION TOWN ROUTE";
 
   // Outside bundler_TRY, a code that isn't UTF-8 would abort the process.
   bundler_BundleListOrOutOfOrder pushed;
@@ -79,9 +81,12 @@ static bool mail_input(bundler_Bundler *bundler) {
   char *line = NULL;
   size_t capacity = 0, line_number = 0;
   const char *problem = NULL;
-  while (!problem && getline(&line, &capacity, stdin) >= 0) {
+  while (!problem) {
+    ssize_t size = getline(&line, &capacity, stdin);
+    if (size < 0) break;
+
     line_number++;
-    problem = mail_line(bundler, line);
+    problem = mail_line(bundler, line, (size_t)size);
   }
 
   if (problem) fprintf(stderr, "line %zu: %s\n", line_number, problem);
