@@ -3,6 +3,8 @@
 #undef NDEBUG
 #include <assert.h>
 #include <ctype.h>
+#include <errno.h>
+#include <fcntl.h>
 #include <stdbool.h>
 #include <stdio.h>
 #include <stdlib.h>
@@ -17,6 +19,9 @@ typedef struct {
   char printed[1000], error[1000];
 } Outcome;
 
+// What the demo's read gives once it has had all of the input.
+typedef enum { end_of_file, read_error } Ending;
+
 static void read_and_close(FILE *file, char *text, size_t capacity) {
   rewind(file);
   size_t size = fread(text, 1, capacity - 1, file);
@@ -25,12 +30,15 @@ static void read_and_close(FILE *file, char *text, size_t capacity) {
 }
 
 // Runs the demo with limits of 1 to `max`. The input has to fit in a pipe.
-static Outcome run(const char *max, const char *input, size_t size) {
+static Outcome run(const char *max, const char *input, size_t size, Ending ending) {
   int ends[2];
   FILE *printed = tmpfile(), *error = tmpfile();
   assert(printed && error && pipe(ends) == 0);
   assert(write(ends[1], input, size) == (ssize_t)size);
-  close(ends[1]);
+
+  // Reading an empty pipe fails if it's still open, and can't wait.
+  if (ending == read_error) assert(fcntl(ends[0], F_SETFL, O_NONBLOCK) == 0);
+  else close(ends[1]);
 
   pid_t child = fork();
   assert(child >= 0);
@@ -45,6 +53,7 @@ static Outcome run(const char *max, const char *input, size_t size) {
   int status;
   assert(waitpid(child, &status, 0) == child && WIFEXITED(status));
   close(ends[0]);
+  if (ending == read_error) close(ends[1]);
 
   Outcome outcome = {.exit_code = WEXITSTATUS(status)};
   read_and_close(printed, outcome.printed, sizeof outcome.printed);
@@ -67,7 +76,7 @@ static void expect(Outcome outcome, int exit_code, const char *printed, const ch
 static void test_byte_in_word(int byte, int word) {
   char line[] = "111 NNN TTT RRR\n";
   line[4 * word + 1] = (char)byte;
-  Outcome outcome = run("5", line, sizeof line - 1);
+  Outcome outcome = run("5", line, sizeof line - 1, end_of_file);
 
   bool is_separator = byte == 0 || byte == ' ' || byte == '\t' || byte == '\r' || byte == '\n';
   if (byte == '\n' && word == 3) {
@@ -85,10 +94,18 @@ static void test_byte_in_word(int byte, int word) {
   }
 }
 
+static void test_failed_read(void) {
+  const char *input = "1 NH 03431 C0";
+  char error[100];
+  snprintf(error, sizeof error, "can't read the labels: %s\n", strerror(EAGAIN));
+  expect(run("1", input, strlen(input), read_error), 1, "", error);
+}
+
 int main(int argc, char **argv) {
   assert(argc == 2);
   mailroom = argv[1];
 
+  test_failed_read();
   for (int byte = 0; byte < 256; byte++) {
     for (int word = 0; word < 4; word++) test_byte_in_word(byte, word);
   }
