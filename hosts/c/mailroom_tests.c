@@ -94,18 +94,31 @@ static void test_byte_in_word(int byte, int word) {
   }
 }
 
-static void test_failed_read(void) {
-  const char *input = "1 NH 03431 C0";
-  char error[100];
+// Fails the read after each byte. Only the lines that arrived whole may be mailed.
+static void test_failed_reads(void) {
+  const char *input = "1 NH 03431 C0\n22 NH 03431 C001\r\n333 VT 05401 R2\n";
+  const char *bundles[] = {
+      "Bundle 1: ROUTE NH/03431/C0, 1 copy\n  1\n",
+      "Bundle 2: ROUTE NH/03431/C001, 1 copy\n  22\n",
+      "Bundle 3: ROUTE VT/05401/R2, 1 copy\n  333\n",
+  };
+
+  char printed[1000] = "", error[100];
   snprintf(error, sizeof error, "can't read the labels: %s\n", strerror(EAGAIN));
-  expect(run("1", input, strlen(input), read_error), 1, "", error);
+  for (size_t size = 0, lines = 0; size <= strlen(input); size++) {
+    expect(run("1", input, size, read_error), 1, printed, error);
+    if (input[size] == '\n') strcat(printed, bundles[lines++]);
+  }
+
+  // A file's last line is whole even without a line break.
+  expect(run("1", input, strlen(input) - 1, end_of_file), 0, printed, "");
 }
 
 int main(int argc, char **argv) {
   assert(argc == 2);
   mailroom = argv[1];
 
-  test_failed_read();
+  test_failed_reads();
   for (int byte = 0; byte < 256; byte++) {
     for (int word = 0; word < 4; word++) test_byte_in_word(byte, word);
   }
