@@ -82,8 +82,9 @@ static bool mail_input(bundler_Bundler *bundler) {
   size_t capacity = 0, line_number = 0;
   const char *problem = NULL;
   while (!problem) {
+    // If a read fails partway through a line, getline still returns that part.
     ssize_t size = getline(&line, &capacity, stdin);
-    if (size < 0) break;
+    if (size < 0 || ferror(stdin)) break;
 
     line_number++;
     problem = mail_line(bundler, line, (size_t)size);
