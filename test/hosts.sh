@@ -25,6 +25,13 @@ Bundle 5: MIXED, 1 copy
   114
 END
 
+printf '%s NH 03301 C001\n' 0 9223372036854775808 18446744073709551615 |
+  dist/mailroom 1 9223372036854775807 > dist/printed.txt
+diff - dist/printed.txt <<'END'
+Bundle 1: ROUTE NH/03301/C001, 3 copies
+  0  9223372036854775808  18446744073709551615
+END
+
 compile mailroom_tests
 dist/mailroom_tests dist/mailroom
 
@@ -38,8 +45,12 @@ expect_refusal() {
 }
 
 expect_refusal three 5 '' 2 'usage: mailroom MIN MAX < LABELS'
+expect_refusal 3 9223372036854775808 '' 2 'usage: mailroom MIN MAX < LABELS'
 expect_refusal 6 5 '' 2 'the limits need 1 <= MIN <= MAX'
 expect_refusal 3 5 '1 NH 03301\n' 1 'line 1: expected SUBSCRIBER REGION TOWN ROUTE'
+expect_refusal 3 5 ' -1 NH 03301 C001\n' 1 'line 1: expected SUBSCRIBER REGION TOWN ROUTE'
+expect_refusal 3 5 '18446744073709551616 NH 03301 C001\n' 1 \
+  'line 1: expected SUBSCRIBER REGION TOWN ROUTE'
 expect_refusal 1 5 '1 NH 03301 C001\0002 NH 03301 C001\n' 1 \
   'line 1: expected SUBSCRIBER REGION TOWN ROUTE'
 expect_refusal 3 5 '1 VT 05401 C002\n2 NH 03301 C001\n' 1 'line 2: out of postal order'
