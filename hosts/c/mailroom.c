@@ -11,11 +11,13 @@
 
 static bundler_Text borrow(const char *text) { return (bundler_Text){text, strlen(text), 0}; }
 
-static bool parse_number(const char *text, int64_t *number) {
+static bool parse_number(const char *text, uint64_t largest, uint64_t *number) {
+  if (strchr(text, '-')) return false;  // strtoull would wrap a negative number around.
+
   char *end;
   errno = 0;
-  *number = strtoll(text, &end, 10);
-  return errno == 0 && end != text && *end == '\0' && *number >= 0;
+  *number = strtoull(text, &end, 10);
+  return errno == 0 && end != text && *end == '\0' && *number <= largest;
 }
 
 // Reads "SUBSCRIBER REGION TOWN ROUTE". The label points into `line`.
@@ -29,11 +31,11 @@ static bool parse_label(char *line, size_t size, bundler_Label *label) {
     if (!words[i]) return false;
   }
 
-  int64_t subscriber;
-  if (strtok(NULL, blanks) || !parse_number(words[0], &subscriber)) return false;
+  uint64_t subscriber;
+  if (strtok(NULL, blanks) || !parse_number(words[0], UINT64_MAX, &subscriber)) return false;
 
   *label = (bundler_Label){
-      .subscriber = (uint64_t)subscriber,
+      .subscriber = subscriber,
       .route = {.region = borrow(words[1]), .town = borrow(words[2]), .code = borrow(words[3])},
   };
   return true;
@@ -98,13 +100,14 @@ static bool mail_input(bundler_Bundler *bundler) {
 }
 
 int main(int argc, char **argv) {
-  int64_t min, max;
-  if (argc != 3 || !parse_number(argv[1], &min) || !parse_number(argv[2], &max)) {
+  uint64_t min, max;
+  if (argc != 3 || !parse_number(argv[1], INT64_MAX, &min) ||
+      !parse_number(argv[2], INT64_MAX, &max)) {
     fputs("usage: mailroom MIN MAX < LABELS\n", stderr);
     return 2;
   }
 
-  bundler_BundlerOrBadLimits made = bundler_Bundler_new(min, max);
+  bundler_BundlerOrBadLimits made = bundler_Bundler_new((int64_t)min, (int64_t)max);
   if (made.kind == bundler_BundlerOrBadLimits_failed) {
     fputs("the limits need 1 <= MIN <= MAX\n", stderr);
     return 2;
