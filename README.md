@@ -45,8 +45,13 @@ Include bundler.h, and start from [hosts/c/mailroom.c](hosts/c/mailroom.c).
 - A label is one copy. It has your own subscriber number, and codes for its region, town and route.
   Sort by those three codes, as `strcmp` compares them.
 - Codes have to be UTF-8. One that isn't, or a lack of memory, aborts the process unless the call is
-  inside `bundler_TRY`. There it loses only the mailing, whose memory is freed if it has its own
-  `bundler_Heap`.
+  inside `bundler_TRY`. There it loses the mailing, with the labels that it held. With `NULL` for
+  the heap, as in the demo, their memory leaks, and bundles that were already returned stay yours.
+- To have that memory freed, give the mailing its own `bundler_Heap`. Then **every** call for it has
+  to be inside `bundler_TRY(&heap, …)`, from `new` to each `bundler_drop_…` of a result, or it
+  corrupts memory. A call that stops also frees the bundles that earlier calls returned, so print
+  them before the next push. `test_mailing_in_heap` in [hosts/c/tests.c](hosts/c/tests.c) makes
+  these calls.
 - Text that the library returns has a size, and no zero byte after it.
 - Use a bundler from one thread at a time.
 

@@ -148,10 +148,52 @@ static void test_stopped_mailing(const char *region, int expected_status) {
   bundler_drop_BundleList(&rest);
 }
 
+// Gives a mailing its own heap as README.md says to, with room for a small part of its labels.
+static void test_mailing_in_heap(void) {
+  bundler_Heap heap = {.limit = 1 << 16};
+  bundler_BundlerOrBadLimits made;
+  assert(bundler_TRY(&heap, made = bundler_Bundler_new(3, 5)) == bundler_RETURNED);
+
+  bundler_Label label = {.route = {borrow("N"), borrow("1"), borrow("A")}};
+  size_t bundles = 0;
+  for (int i = 0; i < 10000; i++) {
+    bundler_BundleListOrOutOfOrder pushed;
+    assert(bundler_TRY(&heap, pushed = bundler_Bundler_push(&made.ok, &label)) == bundler_RETURNED);
+    bundles += pushed.ok.size;
+    assert(bundler_TRY(&heap, bundler_drop_BundleList(&pushed.ok)) == bundler_RETURNED);
+  }
+
+  bundler_BundlerTaken taken = {&made.ok};
+  bundler_BundleList rest;
+  assert(bundler_TRY(&heap, rest = bundler_Bundler_finish(taken)) == bundler_RETURNED);
+  assert(bundles + rest.size == 2000);
+  assert(bundler_TRY(&heap, bundler_drop_BundleList(&rest)) == bundler_RETURNED);
+  assert(heap.size == 0);
+}
+
+// A call that stops frees its whole heap, even the bundles that earlier calls returned.
+static void test_stop_frees_returned_bundles(void) {
+  bundler_Heap heap = {0};
+  bundler_BundlerOrBadLimits made;
+  assert(bundler_TRY(&heap, made = bundler_Bundler_new(1, 1)) == bundler_RETURNED);
+
+  bundler_Label label = {.route = {borrow("N"), borrow("1"), borrow("A")}};
+  bundler_BundleListOrOutOfOrder pushed;
+  assert(bundler_TRY(&heap, pushed = bundler_Bundler_push(&made.ok, &label)) == bundler_RETURNED);
+  assert(pushed.ok.size == 1);
+
+  label.route.code = borrow("A\xff");
+  assert(bundler_TRY(&heap, bundler_Bundler_push(&made.ok, &label)) == bundler_PANICKED);
+  assert(heap.size == 0);
+  assert(bundler_TRY(&heap, bundler_drop_BundleList(&pushed.ok)) == bundler_HEAP_LOST);
+}
+
 int main(void) {
   test_refusals();
   test_stopped_mailing("N\xff", bundler_PANICKED);
   test_stopped_mailing("N", bundler_OUT_OF_MEMORY);
+  test_mailing_in_heap();
+  test_stop_frees_returned_bundles();
   test_large_mailing(10, 50, 400);
   test_large_mailing(10, 12, 6);
 
