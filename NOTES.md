@@ -17,7 +17,8 @@
 1. Every label lands in exactly one bundle.
 2. No bundle exceeds the maximum, and none is empty.
 3. A route whose copies can be divided within the limits is never pooled.
-4. Only the final mixed bundle may fall below the minimum.
+4. Only the final mixed bundle may fall below the minimum, and only if what the regions left over
+   can't be divided.
 5. A cover slip never sends a paper to the wrong place, or miscounts its bundle.
 6. A full bundle is held back only while tying it could leave an undersized leftover.
 7. Each route, town and region bundles as many of the labels that reach it as the limits allow.

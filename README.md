@@ -65,7 +65,8 @@ as memory doesn't run out:
 - Every label lands in exactly one bundle.
 - No bundle exceeds the maximum, and none is empty.
 - A route whose copies can be divided within the limits is never pooled.
-- Only the final bundle may fall below the minimum, and then it's a mixed one.
+- Only the final bundle may fall below the minimum, and then it's a mixed one. Even that one is
+  short only if what the regions left over can't be divided within the limits.
 - Slips are numbered from 1 in printing order. Each has its bundle's count, and a destination that
   includes every label in the bundle.
 - Leftovers go to the narrowest pool that can bundle them. Of the labels that reach a route, a town

@@ -4,7 +4,7 @@ import ./src/postal {
   Bundle, Destination, Label, Route, Town, copies_inside, copies_to, has_route, have_true_slips,
   is_pooled, labels_in,
 }
-import ./src/sizing { Limits }
+import ./src/sizing { Limits, ending_loses_nothing }
 import ./src/tying { Bench, Pool, are_within, end_within, out_of_bundle_numbers }
 
 // The minimum is below 1, or above the maximum.
@@ -200,9 +200,22 @@ export fn Bundler.finish(take self) -> List<Bundle> {
     }
   }
 
+  // The last pool's labels all go in its bundles, and none of those is short if they can be
+  // divided.
+  claim if (old self).has_returned_all_bundles() {
+    copies = copies_to(:mixed(none), result)
+    copies >= old @waiting_for(:mixed(none))
+      and (are_within(old @limits(), result) or not (old @limits()).can_divide(copies))
+  }
+
   @bench.close(edit @route_pool, edit @town_pool)
   @bench.close(edit @town_pool, edit @region_pool)
   @bench.close(edit @region_pool, edit @last_pool)
+  proof ending_loses_nothing(
+    @limits(),
+    copies_to(:mixed(none), @bench.stack),
+    @last_pool.waiting().size,
+  )
   @bench.close_last(edit @last_pool)
   @bench.collect()
 }

@@ -5,7 +5,8 @@ import ./src/postal {
   Bundle, Destination, Label, Route, Town, copies_inside, copies_to, have_true_slips, is_pooled,
   labels_in,
 }
-import ./src/sizing { Limits, steps_add_up }
+import ./src/sizing { Limits, ending_later_loses_nothing, steps_add_up }
+import ./src/tying { are_within }
 
 // Makes the calls that a mailroom does, and returns every bundle in printing order.
 pub fn mail(fewest: Int, most: Int, labels: [Label]) -> List<Bundle> {
@@ -126,6 +127,29 @@ pub fn mail_through_pools(fewest: Int, most: Int, labels: [Label]) -> List<Bundl
   bundles + rest
 }
 
+// Makes the same calls again, for the one pool that has nowhere to pass its leftover.
+pub fn mail_to_last_bundle(fewest: Int, most: Int, labels: [Label]) -> List<Bundle> {
+  // Not even the final bundle is short, unless what the regions left over can't be divided.
+  claim if succeeds {
+    if Limits { min: fewest, max: most }.can_divide(copies_to(:mixed(none), result)) {
+      every bundle in result { bundle.labels.size >= fewest }
+    }
+  }
+
+  var mailing = Bundler.new(fewest, most)
+  bundles = push_all(edit mailing, labels)
+  spec before = mailing
+  rest = mailing.finish()
+  proof ending_later_loses_nothing(
+    before.limits(),
+    copies_to(:mixed(none), bundles),
+    before.waiting_for(:mixed(none)),
+    copies_to(:mixed(none), rest),
+  )
+
+  bundles + rest
+}
+
 // Pushes the labels that a mailing begins with, and returns the bundles that those calls do.
 pub fn mail_so_far(fewest: Int, most: Int, labels: [Label]) -> List<Bundle> {
   // A full bundle is held back only while tying it could leave an undersized leftover.
@@ -164,6 +188,7 @@ fn push_all(edit mailing: Bundler, labels: [Label]) -> List<Bundle> {
     mailing.limits() == old mailing.limits() and mailing.has_returned_all_bundles()
   }
 
+  claim if succeeds { are_within(mailing.limits(), result) }
   claim if succeeds and labels.last() is some(label) { mailing.latest() == label.route }
   claim if succeeds {
     every place: Destination { is_on_course(mailing, place, labels, result) }
@@ -172,6 +197,7 @@ fn push_all(edit mailing: Bundler, labels: [Label]) -> List<Bundle> {
   var bundles = List<Bundle>()
   for at, label in labels {
     invariant mailing.limits() == old mailing.limits() and mailing.has_returned_all_bundles()
+    invariant are_within(mailing.limits(), bundles)
     invariant at == 0 or mailing.latest() == labels[at - 1].route
     invariant every place: Destination { is_on_course(mailing, place, labels[..at], bundles) }
 

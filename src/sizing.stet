@@ -96,6 +96,12 @@ pub proof fn ending_loses_nothing(limits: Limits, tied: Int, held: Int) {
   }
 }
 
+pub proof fn ending_later_loses_nothing(limits: Limits, tied: Int, held: Int, rest: Int) {
+  claim if limits.loses_nothing(tied, held) and rest >= held {
+    limits.least_leftover(tied + rest) == limits.least_leftover(rest)
+  }
+}
+
 // A step of a run that goes well by itself also goes well with the `earlier` copies that were tied.
 pub proof fn steps_add_up(limits: Limits, earlier: Int, held: Int, tied: Int, left: Int) {
   claim if limits.loses_nothing(earlier, held) and limits.goes_on_well(held, tied, left) {

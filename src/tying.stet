@@ -189,6 +189,9 @@ pub fn Bench.close_last(edit self, edit pool: Pool) {
   claim labels_in(@stack) == old (labels_in(@stack) + pool.waiting())
   claim adds_copies(pool.destination, old pool.labels.size, old @stack, @stack)
   claim if are_within(@limits, old @stack) { end_within(@limits, @stack) }
+  claim if are_within(@limits, old @stack) and @limits.can_divide(old pool.labels.size) {
+    are_within(@limits, @stack)
+  }
 
   @tie_ready(edit pool, :ended)
   if not pool.labels.is_empty() { @tie(edit pool, pool.labels.size) }
