@@ -12,6 +12,12 @@
   as 28 and 27, but one of 60 as 50 and 10.
 - **What is postal order?** Here it's by region, then town, then route, with the codes compared
   byte by byte, as `strcmp` does. So `R10` comes before `R2`, and numbers need leading zeros.
+- **Can a code be in an encoding other than UTF-8?** Here it can't. One Latin-1 `É` aborts the
+  mailroom's process, or inside `bundler_TRY` loses the mailing. Codes could be plain bytes instead,
+  since the library only compares and copies them, but that would change their C type.
+- **Can a code hold a `/` or a line break?** Here it can, and a slip's line gives it as it is. So
+  region `A/B` with town `C` reads the same as region `A` with town `B/C`, and a line break splits
+  the slip. Only the slip's fields keep such codes apart. They could be escaped or refused instead.
 
 ## Rules that must always hold
 1. Every label lands in exactly one bundle.
@@ -40,5 +46,5 @@
 - Subscriber numbers aren't checked, and may repeat.
 - A slip's line writes its count with commas, and its bundle number without, as in
   `Bundle 1000: MIXED, 1,000 copies`.
-- A slip's line gives each code as it is, even one that holds a `/` or a line break. Only the slip's
-  fields keep such codes apart.
+- The demo stops at a line that it can't read or mail, and exits with 1. What it has printed stands,
+  but the labels that were still waiting aren't printed. A last line needs no line break.

@@ -86,7 +86,8 @@ The rest is only tested:
   that those that are pooled are the last of their run.
 - Examples cover how codes compare.
 - The C interface and the demo are tested under sanitizers. The interface's tests include mailings
-  of a million labels, and calls that stop for a bad code or a lack of memory.
+  of a million labels, and calls that stop for a bad code or a lack of memory. The demo's include
+  every byte in each word of a line, and reads that fail partway through one.
 
 Where the proofs stop:
 
