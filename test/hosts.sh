@@ -32,6 +32,14 @@ Bundle 1: ROUTE NH/03301/C001, 3 copies
   0  9223372036854775808  18446744073709551615
 END
 
+# \311 is É in Latin-1.
+printf '1 QC LAVAL C001\n2 QC LAVAL C001\n3 QC MONTR\311AL C001\n' |
+  dist/mailroom 3 5 > dist/printed.txt
+diff - dist/printed.txt <<'END'
+Bundle 1: MIXED QC, 3 copies
+  1  2  3
+END
+
 compile mailroom_tests
 dist/mailroom_tests dist/mailroom
 
