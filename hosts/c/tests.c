@@ -14,6 +14,10 @@ static bool same(bundler_Text a, bundler_Text b) {
   return a.size == b.size && memcmp(a.data, b.data, a.size) == 0;
 }
 
+static bool same_route(const bundler_Route *a, const bundler_Route *b) {
+  return same(a->region, b->region) && same(a->town, b->town) && same(a->code, b->code);
+}
+
 static bundler_Bundler begin(int64_t min, int64_t max) {
   bundler_BundlerOrBadLimits made = bundler_Bundler_new(min, max);
   assert(made.kind == bundler_BundlerOrBadLimits_ok);
@@ -35,8 +39,7 @@ static bundler_BundleListOrOutOfOrder push(bundler_Bundler *bundler, uint64_t su
 static bool goes_to(const bundler_Destination *to, const bundler_Route *route) {
   switch (to->kind) {
     case bundler_Destination_route:
-      return same(to->route.region, route->region) && same(to->route.town, route->town) &&
-             same(to->route.code, route->code);
+      return same_route(&to->route, route);
     case bundler_Destination_town:
       return same(to->town.region, route->region) && same(to->town.code, route->town);
     case bundler_Destination_mixed:
@@ -124,6 +127,55 @@ static void test_refusals(void) {
   bundler_drop_BundleList(&rest);
 }
 
+// Checks that subscriber n's label and slip have the codes of `routes[n]`, and that the slip can be
+// worded. Adds to `copies` for each kind of destination.
+static void check_codes_and_free(bundler_BundleList bundles, const bundler_Route *routes,
+                                 int *copies) {
+  for (size_t i = 0; i < bundles.size; i++) {
+    const bundler_Bundle *bundle = &bundles.data[i];
+    for (size_t j = 0; j < bundle->labels.size; j++) {
+      const bundler_Label *label = &bundle->labels.data[j];
+      assert(same_route(&label->route, &routes[label->subscriber]));
+      assert(goes_to(&bundle->slip.destination, &routes[label->subscriber]));
+      copies[bundle->slip.destination.kind]++;
+    }
+
+    bundler_Text line = bundler_Slip_line(&bundle->slip);
+    bundler_drop_Text(&line);
+  }
+
+  bundler_drop_BundleList(&bundles);
+}
+
+// Mails codes made of these bytes outside bundler_TRY, in a route, a town and a mixed bundle. They
+// have to come back unchanged, there and in refusals.
+static void test_bytes_in_codes(uint8_t first, uint8_t second) {
+  char bytes[] = {first, second};
+  bundler_Text empty = {bytes, 0, 0}, one = {bytes, 1, 0}, two = {bytes, 2, 0};
+  bundler_Route routes[] = {
+      {two, empty, two}, {two, one, two}, {two, two, one},
+      {two, two, two},   {two, two, two}, {two, two, two},
+  };
+
+  bundler_Bundler bundler = begin(2, 2);
+  int copies[3] = {0};
+  for (size_t i = 0; i < sizeof routes / sizeof *routes; i++) {
+    bundler_Label label = {.subscriber = i, .route = routes[i]};
+    bundler_BundleListOrOutOfOrder pushed = bundler_Bundler_push(&bundler, &label);
+    assert(pushed.kind == bundler_BundleListOrOutOfOrder_ok);
+    check_codes_and_free(pushed.ok, routes, copies);
+
+    label.route.region = one;
+    pushed = bundler_Bundler_push(&bundler, &label);
+    assert(pushed.kind == bundler_BundleListOrOutOfOrder_failed);
+    assert(same_route(&pushed.failed.latest, &routes[i]));
+    bundler_drop_OutOfOrder(&pushed.failed);
+  }
+
+  check_codes_and_free(bundler_Bundler_finish((bundler_BundlerTaken){&bundler}), routes, copies);
+  assert(copies[0] == 2 && copies[1] == 2 && copies[2] == 2);
+}
+
 // Pushes the label until a call stops, and checks that a mailing beside it is unharmed. The stopped
 // mailing has a heap of its own, so its memory is freed.
 static void test_stopped_mailing(const char *region, int expected_status) {
@@ -190,6 +242,10 @@ static void test_stop_frees_returned_bundles(void) {
 
 int main(void) {
   test_refusals();
+  for (int first = 0; first < 256; first++) {
+    for (int second = 0; second < 256; second++) test_bytes_in_codes(first, second);
+  }
+
   test_stopped_mailing("N\xff", bundler_PANICKED);
   test_stopped_mailing("N", bundler_OUT_OF_MEMORY);
   test_mailing_in_heap();
