@@ -12,9 +12,6 @@
   as 28 and 27, but one of 60 as 50 and 10.
 - **What is postal order?** Here it's by region, then town, then route, with the codes compared
   byte by byte, as `strcmp` does. So `R10` comes before `R2`, and numbers need leading zeros.
-- **Can a code be in an encoding other than UTF-8?** Here it can't. One Latin-1 `É` aborts the
-  mailroom's process, or inside `bundler_TRY` loses the mailing. Codes could be plain bytes instead,
-  since the library only compares and copies them, but that would change their C type.
 - **Can a code hold a `/` or a line break?** Here it can, and a slip's line gives it as it is. So
   region `A/B` with town `C` reads the same as region `A` with town `B/C`, and a line break splits
   the slip. Only the slip's fields keep such codes apart. They could be escaped or refused instead.
@@ -28,7 +25,9 @@
 5. A cover slip never sends a paper to the wrong place, or miscounts its bundle.
 6. A full bundle is held back only while tying it could leave an undersized leftover.
 7. Each route, town and region bundles as many of the labels that reach it as the limits allow.
-8. Every call ends. None panics, unless a code isn't UTF-8, or memory or bundle numbers run out.
+8. Every call ends. None panics, unless memory or bundle numbers run out.
+9. No byte in a code ever stops a call, or comes back changed in a label, a slip's fields or an
+   out-of-order refusal.
 
 ## Other rules
 - A route that can't be divided still gets as many full bundles as it can fill. Only its last

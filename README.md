@@ -40,19 +40,22 @@ Include bundler.h, and start from [hosts/c/mailroom.c](hosts/c/mailroom.c).
 | `bundler_Bundler_new(min, max)` | Begins a mailing. Fails unless 1 <= min <= max. | `bundler_Bundler_finish`, or `bundler_drop_Bundler` to abandon the mailing |
 | `bundler_Bundler_push(&bundler, &label)` | Copies in a label, and returns the bundles that are ready, if any. Fails if the label is out of order. | `bundler_drop_BundleList`, or `bundler_drop_OutOfOrder` |
 | `bundler_Bundler_finish((bundler_BundlerTaken){&bundler})` | Returns the remaining bundles, and frees the bundler. | `bundler_drop_BundleList` |
-| `bundler_Slip_line(&slip)` | Words a slip as above. For a layout of your own, read the slip's fields. | `bundler_drop_Text` |
+| `bundler_Slip_line(&slip)` | Words a slip as above. For a layout of your own, read the slip's fields. | `bundler_drop_U8List` |
 
 - A label is one copy. It has your own subscriber number, and codes for its region, town and route.
-  Sort by those three codes, as `strcmp` compares them.
-- Codes have to be UTF-8. One that isn't, or a lack of memory, aborts the process unless the call is
-  inside `bundler_TRY`. There it loses the mailing, with the labels that it held. With `NULL` for
-  the heap, as in the demo, their memory leaks, and bundles that were already returned stay yours.
+  Sort by those three codes. Bytes compare as 0 to 255, and a code comes before any longer one that
+  begins with it.
+- A code is a `bundler_U8List`: any run of bytes, in any encoding, even with a zero byte. Leave its
+  `capacity` 0. Nothing is converted, so one name in two encodings is two codes.
+- A lack of memory aborts the process unless the call is inside `bundler_TRY`. There it loses the
+  mailing, with the labels that it held. With `NULL` for the heap, as in the demo, their memory
+  leaks, and bundles that were already returned stay yours.
 - To have that memory freed, give the mailing its own `bundler_Heap`. Then **every** call for it has
   to be inside `bundler_TRY(&heap, …)`, from `new` to each `bundler_drop_…` of a result, or it
   corrupts memory. A call that stops also frees the bundles that earlier calls returned, so print
   them before the next push. `test_mailing_in_heap` in [hosts/c/tests.c](hosts/c/tests.c) makes
   these calls.
-- Text that the library returns has a size, and no zero byte after it.
+- A code or a line that the library returns has a size, and no zero byte after it.
 - Use a bundler from one thread at a time.
 
 ## What's proved, and what's tested
@@ -86,13 +89,12 @@ The rest is only tested:
   that those that are pooled are the last of their run.
 - Examples cover how codes compare.
 - The C interface and the demo are tested under sanitizers. The interface's tests include mailings
-  of a million labels, and calls that stop for a bad code or a lack of memory. The demo's include
-  every byte in each word of a line, and reads that fail partway through one.
+  of a million labels, every code of up to two bytes, and calls that stop for a lack of memory. The
+  demo's include every byte in each word of a line, and reads that fail partway through one.
 
 Where the proofs stop:
 
-- They begin inside the C interface. That a code is UTF-8 is checked at run time, and pointers and
-  sizes are taken on trust.
+- They begin inside the C interface. Pointers and sizes are taken on trust.
 - They don't limit time or memory. Close limits, such as 999 to 1000, can hold a whole route.
 - A whole mailing is a list, so it has at most 2^48 labels. Beyond that, each call is still proved
   to end, and its only possible panic is a run-time check that bundle numbers stay within 2^56.

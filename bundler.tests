@@ -1,13 +1,13 @@
 // Reads a route that's written as "region/town/code".
-fn route_at(path: Str) -> Route {
+fn route_at(path: [u8]) -> Route {
   [region, town, code] = path.split('/').list() else panic("a route has three parts")
   Route { region, town, code }
 }
 
-fn label_for(path: Str) -> Label { Label { subscriber: 7, route: route_at(path) } }
+fn label_for(path: [u8]) -> Label { Label { subscriber: 7, route: route_at(path) } }
 
 // Mails so many copies to each route, and returns the cover slips.
-fn slips(min: Int, max: Int, runs: [(Str, Int)]) -> List<Text> {
+fn slips(min: Int, max: Int, runs: [([u8], Int)]) -> List<List<u8>> {
   var bundler = Bundler.new(min, max), bundles = List<Bundle>()
   for (path, copies) in runs {
     for _ in 0..copies { bundles.append(bundler.push(label_for(path))) }
@@ -40,7 +40,7 @@ test "a route that can't be divided pools only its leftover" {
 }
 
 test "short runs are pooled by town, then by region, then across regions" {
-  north = [("N/1/A", 6), ("N/1/B", 20), ("N/1/C", 6), ("N/2/A", 4), ("N/3/A", 7)]
+  north: List<([u8], Int)> = [("N/1/A", 6), ("N/1/B", 20), ("N/1/C", 6), ("N/2/A", 4), ("N/3/A", 7)]
   expect slips(10, 20, north + [("S/1/A", 2), ("W/1/A", 3)]) == [
     "Bundle 1: ROUTE N/1/B, 20 copies",
     "Bundle 2: TOWN N/1, 12 copies",
@@ -60,6 +60,19 @@ test "an empty mailing has no bundles, and empty codes are like any others" {
     == ["Bundle 1: ROUTE //, 2 copies", "Bundle 2: TOWN /, 2 copies"]
 }
 
+test "one name in several encodings is several codes" {
+  runs: List<([u8], Int)> = [
+    ("QC/MONTREAL/C001", 1),
+    ("QC/MONTR\xC3\x89AL/C001", 1),
+    ("QC/MONTR\xC9AL/C001", 1),
+  ]
+  expect slips(1, 5, runs) == [
+    "Bundle 1: ROUTE QC/MONTREAL/C001, 1 copy",
+    "Bundle 2: ROUTE QC/MONTR\xC3\x89AL/C001, 1 copy",
+    "Bundle 3: ROUTE QC/MONTR\xC9AL/C001, 1 copy",
+  ]
+}
+
 test "a bundle is returned by the first push that makes it safe" {
   var bundler = Bundler.new(10, 50)
   for pushed in 1..=120 {
@@ -71,7 +84,7 @@ test "a bundle is returned by the first push that makes it safe" {
 
 // Pushes so many copies to a route, and returns the slips that the last push gives. The earlier
 // ones have to give none.
-fn slips_on_last(edit bundler: Bundler, path: Str, copies: Int) -> List<Text> {
+fn slips_on_last(edit bundler: Bundler, path: [u8], copies: Int) -> List<List<u8>> {
   for _ in 1..copies { expect bundler.push(label_for(path)).is_empty() }
   bundler.push(label_for(path)).map(bundle => bundle.slip.line())
 }
@@ -109,6 +122,20 @@ test "a label that's out of order is refused, and the mailing goes on" {
 
   _ = bundler.push(label)
   expect bundler.finish().map(bundle => bundle.labels) == [[label, label]]
+}
+
+test "a refusal gives the latest route's code as it was pushed" {
+  var bundler = Bundler.new(2, 5)
+  first = Label { subscriber: 1, route: route_at("N/T/\xFF") }
+  stray = Label { subscriber: 2, route: route_at("N/T/\xC9") }
+  third = Label { ..first, subscriber: 3 }
+  expect bundler.push(first).is_empty()
+  expect bundler.push(stray) fails OutOfOrder { latest: first.route }
+  expect bundler.push(third).is_empty()
+
+  bundles = bundler.finish()
+  expect bundles.map(bundle => bundle.labels) == [[first, third]]
+  expect bundles[0].slip.line() == "Bundle 1: ROUTE N/T/\xFF, 2 copies"
 }
 
 test "limits that no bundle could meet are refused" {

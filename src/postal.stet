@@ -1,20 +1,23 @@
 // Labels, the places that they go to, and the bundles that they travel in.
 
+// The name of a region, a town or a route. It's any run of bytes, in any encoding.
+pub type Code = List<u8>
+
 // A carrier route. Postal order compares the region, then the town, then the code, byte by byte.
-pub data Route { region: Text, town: Text, code: Text }
+pub data Route { region: Code, town: Code, code: Code }
 
 pub Route is Ordered
 
 pub spec fn Route.is_blank(self) -> Bool { @region == "" and @town == "" and @code == "" }
 
-pub data Town { region: Text, code: Text }
+pub data Town { region: Code, code: Code }
 
 // One copy of the paper. `subscriber` is the caller's own key, and is handed back unchanged.
 pub data Label { subscriber: u64, route: Route }
 
 // Where a bundle is opened. A mixed bundle names its region, or none if it was pooled from what the
 // regions had left over.
-pub type Destination = route(Route) | town(Town) | mixed(Text?)
+pub type Destination = route(Route) | town(Town) | mixed(Code?)
 
 pub spec fn Destination.serves(self, route: Route) -> Bool {
   match self {
@@ -105,19 +108,19 @@ pub spec fn have_true_slips(bundles: [Bundle], earlier: Int) -> Bool {
 }
 
 // Words the slip as one line, such as "Bundle 3: TOWN VT/05401, 12 copies".
-export fn Slip.line(self) -> Text {
+export fn Slip.line(self) -> List<u8> {
   spec count = decimal_with_commas(@copies) + if @copies == 1 { " copy" } else { " copies" }
 
   claim never panics
   claim terminates
   claim result == "Bundle " + signed_decimal(@number) + ": " + @destination.wording() + ", " + count
 
-  heading = match @destination {
-    :route(route) => "ROUTE {route.region}/{route.town}/{route.code}"
-    :town(town) => "TOWN {town.region}/{town.code}"
-    :mixed(some(region)) => "MIXED {region}"
+  heading: List<u8> = match @destination {
+    :route(route) => concat(["ROUTE ", route.region, "/", route.town, "/", route.code])
+    :town(town) => concat(["TOWN ", town.region, "/", town.code])
+    :mixed(some(region)) => concat(["MIXED ", region])
     :mixed(none) => "MIXED"
   }
 
-  "Bundle {@number}: {heading}, {@copies.with_noun("copy", "copies")}"
+  concat(["Bundle {@number}: ", heading, ", ", @copies.with_noun("copy", "copies")])
 }

@@ -1,4 +1,4 @@
-fn line_for(destination: Destination, copies: Int) -> Text {
+fn line_for(destination: Destination, copies: Int) -> List<u8> {
   Slip { number: 3, destination, copies }.line()
 }
 
@@ -25,7 +25,7 @@ test "a slip's line gives each code as it is" {
     == "Bundle 3: TOWN  vd/Écublens/1, 2 copies"
 }
 
-fn at(region: Str, town: Str, code: Str) -> Route { Route { region, town, code } }
+fn at(region: [u8], town: [u8], code: [u8]) -> Route { Route { region, town, code } }
 
 test "postal order goes by region, then town, then route, byte by byte" {
   expect at("A", "Z", "Z") < at("B", "A", "A")
@@ -33,4 +33,13 @@ test "postal order goes by region, then town, then route, byte by byte" {
   expect at("A", "A", "R10") < at("A", "A", "R2")
   expect at("A", "Z", "") < at("AB", "", "")
   expect at("A", "Zug", "1") < at("A", "Écublens", "1")
+}
+
+test "bytes compare as 0 to 255, and a code comes before any longer one that begins with it" {
+  for low in 0..256 {
+    expect at("A", "A", "C") < at("A", "A", ['C', u8(low)])
+    for high in low + 1..256 {
+      expect at("A", "A", [u8(low), 255]) < at("A", "A", [u8(high)])
+    }
+  }
 }

@@ -62,8 +62,15 @@ expect_refusal 3 5 '18446744073709551616 NH 03301 C001\n' 1 \
 expect_refusal 1 5 '1 NH 03301 C001\0002 NH 03301 C001\n' 1 \
   'line 1: expected SUBSCRIBER REGION TOWN ROUTE'
 expect_refusal 3 5 '1 VT 05401 C002\n2 NH 03301 C001\n' 1 'line 2: out of postal order'
-expect_refusal 3 5 '9 NH \377 C001\n' 1 \
-  "subscriber 9: Where at the boundary: the host's value isn't of its type"
+
+# Here malloc refuses a block of over 1 MB, so a push stops when the route's pool outgrows that. The
+# sanitizer's warning goes to a file, and a fault that it finds has an exit code of its own. Leaks
+# don't count here, since a call that stops with no heap leaks what it held, as README.md says.
+(
+  export ASAN_OPTIONS=allocator_may_return_null=1:max_allocation_size_mb=1
+  ASAN_OPTIONS=$ASAN_OPTIONS:log_path=dist/sanitizer:exitcode=99:detect_leaks=0
+  expect_refusal 1 100000 "$(yes '9 N 1 A' | head -n 20000)" 1 'subscriber 9: Memory'
+)
 
 compile tests
 dist/tests

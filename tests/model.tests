@@ -96,7 +96,12 @@ fn labels_for(counts: [Int], width: Int) -> List<Label> {
   var labels = List<Label>()
   for at, count in counts {
     region = (at / width / width).zero_pad(6)
-    route = Route { region, town: "{at / width % width}", code: "{at % width}" }
+    route = Route {
+      region: region.bytes,
+      town: "{at / width % width}".bytes,
+      code: "{at % width}".bytes,
+    }
+
     for _ in 0..count { labels.push(Label { subscriber: u64(labels.size), route }) }
   }
 

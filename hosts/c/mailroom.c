@@ -9,7 +9,10 @@
 
 #include "bundler.h"
 
-static bundler_Text borrow(const char *text) { return (bundler_Text){text, strlen(text), 0}; }
+// With a capacity of 0, the library only reads the bytes.
+static bundler_U8List borrow(const char *text) {
+  return (bundler_U8List){(uint8_t *)text, strlen(text), 0};
+}
 
 static bool parse_number(const char *text, uint64_t largest, uint64_t *number) {
   if (strchr(text, '-')) return false;  // strtoull would wrap a negative number around.
@@ -44,9 +47,10 @@ static bool parse_label(char *line, size_t size, bundler_Label *label) {
 static void print_and_free(bundler_BundleList bundles) {
   for (size_t i = 0; i < bundles.size; i++) {
     const bundler_Bundle *bundle = &bundles.data[i];
-    bundler_Text slip = bundler_Slip_line(&bundle->slip);
-    printf("%.*s\n", (int)slip.size, slip.data);
-    bundler_drop_Text(&slip);
+    bundler_U8List slip = bundler_Slip_line(&bundle->slip);
+    fwrite(slip.data, 1, slip.size, stdout);
+    putchar('\n');
+    bundler_drop_U8List(&slip);
 
     // A real mailroom would look up each subscriber's address here.
     for (size_t j = 0; j < bundle->labels.size; j++) {
@@ -63,7 +67,7 @@ static const char *mail_line(bundler_Bundler *bundler, char *line, size_t size) 
   bundler_Label label;
   if (!parse_label(line, size, &label)) return "expected SUBSCRIBER REGION TOWN ROUTE";
 
-  // Outside bundler_TRY, a code that isn't UTF-8 would abort the process.
+  // Outside bundler_TRY, a lack of memory would abort the process.
   bundler_BundleListOrOutOfOrder pushed;
   if (bundler_TRY(NULL, pushed = bundler_Bundler_push(bundler, &label)) != bundler_RETURNED) {
     fprintf(stderr, "subscriber %" PRIu64 ": %s\n", label.subscriber, bundler_stopped());

@@ -83,9 +83,6 @@ static void test_byte_in_word(int byte, int word) {
     expect(outcome, 1, "", "line 2: expected SUBSCRIBER REGION TOWN ROUTE\n");
   } else if (is_separator || (word == 0 && !isdigit(byte))) {
     expect(outcome, 1, "", "line 1: expected SUBSCRIBER REGION TOWN ROUTE\n");
-  } else if (byte > 127) {
-    expect(outcome, 1, "",
-           "subscriber 111: Where at the boundary: the host's value isn't of its type\n");
   } else {
     char bundle[100];
     snprintf(bundle, sizeof bundle, "Bundle 1: ROUTE %.3s/%.3s/%.3s, 1 copy\n  %.3s\n", line + 4,

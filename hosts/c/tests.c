@@ -8,9 +8,11 @@
 
 #include "bundler.h"
 
-static bundler_Text borrow(const char *text) { return (bundler_Text){text, strlen(text), 0}; }
+static bundler_U8List borrow(const char *text) {
+  return (bundler_U8List){(uint8_t *)text, strlen(text), 0};
+}
 
-static bool same(bundler_Text a, bundler_Text b) {
+static bool same(bundler_U8List a, bundler_U8List b) {
   return a.size == b.size && memcmp(a.data, b.data, a.size) == 0;
 }
 
@@ -140,8 +142,8 @@ static void check_codes_and_free(bundler_BundleList bundles, const bundler_Route
       copies[bundle->slip.destination.kind]++;
     }
 
-    bundler_Text line = bundler_Slip_line(&bundle->slip);
-    bundler_drop_Text(&line);
+    bundler_U8List line = bundler_Slip_line(&bundle->slip);
+    bundler_drop_U8List(&line);
   }
 
   bundler_drop_BundleList(&bundles);
@@ -150,8 +152,8 @@ static void check_codes_and_free(bundler_BundleList bundles, const bundler_Route
 // Mails codes made of these bytes outside bundler_TRY, in a route, a town and a mixed bundle. They
 // have to come back unchanged, there and in refusals.
 static void test_bytes_in_codes(uint8_t first, uint8_t second) {
-  char bytes[] = {first, second};
-  bundler_Text empty = {bytes, 0, 0}, one = {bytes, 1, 0}, two = {bytes, 2, 0};
+  uint8_t bytes[] = {first, second};
+  bundler_U8List empty = {bytes, 0, 0}, one = {bytes, 1, 0}, two = {bytes, 2, 0};
   bundler_Route routes[] = {
       {two, empty, two}, {two, one, two}, {two, two, one},
       {two, two, two},   {two, two, two}, {two, two, two},
@@ -176,9 +178,9 @@ static void test_bytes_in_codes(uint8_t first, uint8_t second) {
   assert(copies[0] == 2 && copies[1] == 2 && copies[2] == 2);
 }
 
-// Pushes the label until a call stops, and checks that a mailing beside it is unharmed. The stopped
-// mailing has a heap of its own, so its memory is freed.
-static void test_stopped_mailing(const char *region, int expected_status) {
+// Pushes a label until memory runs out, and checks that a mailing beside it is unharmed. The
+// stopped mailing has a heap of its own, so its memory is freed.
+static void test_stopped_mailing(const char *region) {
   bundler_Bundler other = begin(1, 5);
   bundler_BundleListOrOutOfOrder pushed = push(&other, 7, 0);
   bundler_drop_BundleList(&pushed.ok);
@@ -192,7 +194,7 @@ static void test_stopped_mailing(const char *region, int expected_status) {
   for (int i = 0; i < label_count && status == bundler_RETURNED; i++) {
     status = bundler_TRY(&heap, pushed = bundler_Bundler_push(&made.ok, &label));
   }
-  assert(status == expected_status);
+  assert(status == bundler_OUT_OF_MEMORY);
 
   bundler_BundleList rest = bundler_Bundler_finish((bundler_BundlerTaken){&other});
   assert(rest.size == 1 && rest.data[0].slip.number == 1 && rest.data[0].labels.size == 1);
@@ -225,7 +227,7 @@ static void test_mailing_in_heap(void) {
 
 // A call that stops frees its whole heap, even the bundles that earlier calls returned.
 static void test_stop_frees_returned_bundles(void) {
-  bundler_Heap heap = {0};
+  bundler_Heap heap = {.limit = 1 << 16};
   bundler_BundlerOrBadLimits made;
   assert(bundler_TRY(&heap, made = bundler_Bundler_new(1, 1)) == bundler_RETURNED);
 
@@ -234,8 +236,9 @@ static void test_stop_frees_returned_bundles(void) {
   assert(bundler_TRY(&heap, pushed = bundler_Bundler_push(&made.ok, &label)) == bundler_RETURNED);
   assert(pushed.ok.size == 1);
 
-  label.route.code = borrow("A\xff");
-  assert(bundler_TRY(&heap, bundler_Bundler_push(&made.ok, &label)) == bundler_PANICKED);
+  static uint8_t larger_than_heap[1 << 17] = {'B'};
+  label.route.code = (bundler_U8List){larger_than_heap, sizeof larger_than_heap, 0};
+  assert(bundler_TRY(&heap, bundler_Bundler_push(&made.ok, &label)) == bundler_OUT_OF_MEMORY);
   assert(heap.size == 0);
   assert(bundler_TRY(&heap, bundler_drop_BundleList(&pushed.ok)) == bundler_HEAP_LOST);
 }
@@ -246,8 +249,8 @@ int main(void) {
     for (int second = 0; second < 256; second++) test_bytes_in_codes(first, second);
   }
 
-  test_stopped_mailing("N\xff", bundler_PANICKED);
-  test_stopped_mailing("N", bundler_OUT_OF_MEMORY);
+  test_stopped_mailing("N\xff");
+  test_stopped_mailing("N");
   test_mailing_in_heap();
   test_stop_frees_returned_bundles();
   test_large_mailing(10, 50, 400);
