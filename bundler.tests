@@ -73,6 +73,28 @@ test "one name in several encodings is several codes" {
   ]
 }
 
+test "a line break in a code is escaped in the slip's line, and nowhere else" {
+  paths = ["N\r\n/T\x1B/A", "N\r\n/T\x1B/B", "N\r\n/U/A", "N\r\n/V/A"]
+  labels = List.filled_by(4, at => Label { subscriber: u64(at + 1), route: route_at(paths[at]) })
+  var bundler = Bundler.new(2, 5), bundles = List<Bundle>()
+  for label in labels { bundles.append(bundler.push(label)) }
+  bundles.append(bundler.finish())
+
+  expect bundles.map(bundle => bundle.slip.line())
+    == ["Bundle 1: TOWN N%0D%0A/T%1B, 2 copies", "Bundle 2: MIXED N%0D%0A, 2 copies"]
+  expect bundles[0].slip.destination == :town(Town { region: "N\r\n", code: "T\x1B" })
+  expect bundles[1].slip.destination == :mixed("N\r\n")
+  expect bundles[0].labels == labels[..2] and bundles[1].labels == labels[2..]
+}
+
+test "a zero byte and other control bytes are escaped, but not a space, a comma or a high byte" {
+  expect slips(1, 5, [("N/T/C", 1), ("N/T/C\0", 1), ("N/T/C\x1F ,~\x7F\x80", 1)]) == [
+    "Bundle 1: ROUTE N/T/C, 1 copy",
+    "Bundle 2: ROUTE N/T/C%00, 1 copy",
+    "Bundle 3: ROUTE N/T/C%1F ,~%7F\x80, 1 copy",
+  ]
+}
+
 test "a bundle is returned by the first push that makes it safe" {
   var bundler = Bundler.new(10, 50)
   for pushed in 1..=120 {

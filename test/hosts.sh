@@ -40,6 +40,19 @@ Bundle 1: MIXED QC, 3 copies
   1  2  3
 END
 
+printf '%s\n' '1 A B/C D' '2 A%2FB C D' '3 A.B C D' '4 A/B C D' |
+  dist/mailroom 1 5 > dist/printed.txt
+diff - dist/printed.txt <<'END'
+Bundle 1: ROUTE A/B%2FC/D, 1 copy
+  1
+Bundle 2: ROUTE A%252FB/C/D, 1 copy
+  2
+Bundle 3: ROUTE A.B/C/D, 1 copy
+  3
+Bundle 4: ROUTE A%2FB/C/D, 1 copy
+  4
+END
+
 compile mailroom_tests
 dist/mailroom_tests dist/mailroom
 
