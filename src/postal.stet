@@ -107,6 +107,10 @@ pub spec fn have_true_slips(bundles: [Bundle], earlier: Int) -> Bool {
   }
 }
 
+pub spec fn has_no_control_byte(line: [u8]) -> Bool {
+  every byte in line { byte >= 0x20 and byte != 0x7F }
+}
+
 // Words the slip as one line, such as "Bundle 3: TOWN VT/05401, 12 copies".
 export fn Slip.line(self) -> List<u8> {
   spec count = decimal_with_commas(@copies) + if @copies == 1 { " copy" } else { " copies" }
@@ -114,6 +118,9 @@ export fn Slip.line(self) -> List<u8> {
   claim never panics
   claim terminates
   claim result == "Bundle " + signed_decimal(@number) + ": " + @destination.wording() + ", " + count
+
+  // Nothing in the line can split the slip, or act as a command to the printer.
+  claim has_no_control_byte(result)
 
   heading: List<u8> = match @destination {
     :route(route) => concat(["ROUTE ", route.region, "/", route.town, "/", route.code])
@@ -123,4 +130,10 @@ export fn Slip.line(self) -> List<u8> {
   }
 
   concat(["Bundle {@number}: ", heading, ", ", @copies.with_noun("copy", "copies")])
+}
+
+// Whoever sorts the bundles can go by the line alone, whatever the slips' numbers and counts.
+pub proof fn lines_tell_destinations_apart(one: Slip, other: Slip) {
+  require one.destination != other.destination
+  claim one.line() != other.line()
 }
