@@ -12,9 +12,6 @@
   as 28 and 27, but one of 60 as 50 and 10.
 - **What is postal order?** Here it's by region, then town, then route, with the codes compared
   byte by byte, as `strcmp` does. So `R10` comes before `R2`, and numbers need leading zeros.
-- **Can a code hold a `/` or a line break?** Here it can, and a slip's line gives it as it is. So
-  region `A/B` with town `C` reads the same as region `A` with town `B/C`, and a line break splits
-  the slip. Only the slip's fields keep such codes apart. They could be escaped or refused instead.
 
 ## Rules that must always hold
 1. Every label lands in exactly one bundle.
@@ -28,6 +25,8 @@
 8. Every call ends. None panics, unless memory or bundle numbers run out.
 9. No byte in a code ever stops a call, or comes back changed in a label, a slip's fields or an
    out-of-order refusal.
+10. A slip's line never holds a byte below 0x20, and two different destinations are never worded the
+    same.
 
 ## Other rules
 - A route that can't be divided still gets as many full bundles as it can fill. Only its last

@@ -47,6 +47,9 @@ Include bundler.h, and start from [hosts/c/mailroom.c](hosts/c/mailroom.c).
   begins with it.
 - A code is a `bundler_U8List`: any run of bytes, in any encoding, even with a zero byte. Leave its
   `capacity` 0. Nothing is converted, so one name in two encodings is two codes.
+- In a slip's line, a code's `/`, `%`, 0x00 to 0x1F and 0x7F are each written as `%` and two capital
+  hexadecimal digits, so the town `B/C` reads `B%2FC`. Every other byte is written as it is. Labels,
+  the slip's fields and postal order use the codes as you pushed them.
 - A lack of memory aborts the process unless the call is inside `bundler_TRY`. There it loses the
   mailing, with the labels that it held. With `NULL` for the heap, as in the demo, their memory
   leaks, and bundles that were already returned stay yours.
@@ -60,8 +63,8 @@ Include bundler.h, and start from [hosts/c/mailroom.c](hosts/c/mailroom.c).
 
 ## What's proved, and what's tested
 
-[proved.stet](proved.stet) proves these for a whole mailing, with any limits and any labels, as long
-as memory doesn't run out:
+[proved.stet](proved.stet) proves these for a whole mailing, with any limits, any labels and codes
+of any bytes, as long as memory doesn't run out:
 
 - Every call ends, and none panics.
 - It's refused exactly when the limits are bad or the labels are out of order.
@@ -80,7 +83,8 @@ as memory doesn't run out:
 - Once a push has left a route, a town or a region behind, all of its bundles have been returned.
 
 It's also proved that a refused label changes nothing, and that `Slip_line` always returns, with the
-slip's fields worded as above.
+slip's fields worded and escaped as above. Its line never holds a byte below 0x20, or 0x7F, and
+slips for different destinations never have the same line, whatever their numbers and counts.
 
 The rest is only tested:
 

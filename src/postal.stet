@@ -1,5 +1,7 @@
 // Labels, the places that they go to, and the bundles that they travel in.
 
+import ./escaping { escape, has_no_control_byte, spelling, spellings_differ }
+
 // The name of a region, a town or a route. It's any run of bytes, in any encoding.
 pub type Code = List<u8>
 
@@ -64,9 +66,10 @@ pub proof fn places_fall_behind(place: Destination, route: Route, later: Route) 
 // How a slip's line names the destination.
 pub spec fn Destination.wording(self) -> [u8] {
   match self {
-    :route(route) => "ROUTE " + route.region + "/" + route.town + "/" + route.code
-    :town(town) => "TOWN " + town.region + "/" + town.code
-    :mixed(some(region)) => "MIXED " + region
+    :route(route) =>
+      "ROUTE " + spelling(route.region) + "/" + spelling(route.town) + "/" + spelling(route.code)
+    :town(town) => "TOWN " + spelling(town.region) + "/" + spelling(town.code)
+    :mixed(some(region)) => "MIXED " + spelling(region)
     :mixed(none) => "MIXED"
   }
 }
@@ -107,10 +110,6 @@ pub spec fn have_true_slips(bundles: [Bundle], earlier: Int) -> Bool {
   }
 }
 
-pub spec fn has_no_control_byte(line: [u8]) -> Bool {
-  every byte in line { byte >= 0x20 and byte != 0x7F }
-}
-
 // Words the slip as one line, such as "Bundle 3: TOWN VT/05401, 12 copies".
 export fn Slip.line(self) -> List<u8> {
   spec count = decimal_with_commas(@copies) + if @copies == 1 { " copy" } else { " copies" }
@@ -123,9 +122,10 @@ export fn Slip.line(self) -> List<u8> {
   claim has_no_control_byte(result)
 
   heading: List<u8> = match @destination {
-    :route(route) => concat(["ROUTE ", route.region, "/", route.town, "/", route.code])
-    :town(town) => concat(["TOWN ", town.region, "/", town.code])
-    :mixed(some(region)) => concat(["MIXED ", region])
+    :route(route) =>
+      concat(["ROUTE ", escape(route.region), "/", escape(route.town), "/", escape(route.code)])
+    :town(town) => concat(["TOWN ", escape(town.region), "/", escape(town.code)])
+    :mixed(some(region)) => concat(["MIXED ", escape(region)])
     :mixed(none) => "MIXED"
   }
 
@@ -136,4 +136,74 @@ export fn Slip.line(self) -> List<u8> {
 pub proof fn lines_tell_destinations_apart(one: Slip, other: Slip) {
   require one.destination != other.destination
   claim one.line() != other.line()
+
+  // Take off the number, the noun and the count, and what's left is the wording.
+  (a, b) = (one.destination.wording(), other.destination.wording())
+  (count_a, count_b) = (decimal_with_commas(one.copies), decimal_with_commas(other.copies))
+  noun_a = if one.copies == 1 { "copy" } else { "copies" }
+  noun_b = if other.copies == 1 { "copy" } else { "copies" }
+  cuts_agree(
+    ':',
+    "Bundle " + signed_decimal(one.number),
+    " " + a + ", " + count_a + " " + noun_a,
+    "Bundle " + signed_decimal(other.number),
+    " " + b + ", " + count_b + " " + noun_b,
+  )
+  cuts_agree(' ', " " + a + ", " + count_a, noun_a, " " + b + ", " + count_b, noun_b)
+  cuts_agree(' ', " " + a + ",", count_a, " " + b + ",", count_b)
+  wordings_differ(one.destination, other.destination)
+}
+
+proof fn wordings_differ(one: Destination, other: Destination) {
+  claim if one.wording() == other.wording() { one == other }
+
+  prove if one.wording() == other.wording() { one.wording()[0] == other.wording()[0] }
+
+  match (one, other) {
+    (:route(a), :route(b)) => {
+      cuts_agree(
+        '/',
+        "ROUTE " + spelling(a.region) + "/" + spelling(a.town),
+        spelling(a.code),
+        "ROUTE " + spelling(b.region) + "/" + spelling(b.town),
+        spelling(b.code),
+      )
+      cuts_agree(
+        '/',
+        "ROUTE " + spelling(a.region),
+        spelling(a.town),
+        "ROUTE " + spelling(b.region),
+        spelling(b.town),
+      )
+      spellings_differ(a.region, b.region)
+      spellings_differ(a.town, b.town)
+      spellings_differ(a.code, b.code)
+    }
+    (:town(a), :town(b)) => {
+      cuts_agree(
+        '/',
+        "TOWN " + spelling(a.region),
+        spelling(a.code),
+        "TOWN " + spelling(b.region),
+        spelling(b.code),
+      )
+      spellings_differ(a.region, b.region)
+      spellings_differ(a.code, b.code)
+    }
+    (:mixed(some(a)), :mixed(some(b))) => spellings_differ(a, b)
+    else => {}
+  }
+}
+
+// There's only one way to cut some bytes at their first `mark`, or at their last.
+proof fn cuts_agree(mark: u8, head: [u8], tail: [u8], other_head: [u8], other_tail: [u8]) {
+  require not (head.has(mark) or other_head.has(mark))
+    or not (tail.has(mark) or other_tail.has(mark))
+  claim if head + [mark] + tail == other_head + [mark] + other_tail {
+    head == other_head and tail == other_tail
+  } by {
+    prove (head + [mark] + tail)[head.size] == mark
+    prove (other_head + [mark] + other_tail)[other_head.size] == mark
+    prove head.size == other_head.size
+  }
 }

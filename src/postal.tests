@@ -19,10 +19,23 @@ test "a slip's count has commas, and its number has none" {
     == "Bundle 1234567: MIXED, 1,000,001 copies"
 }
 
-test "a slip's line gives each code as it is" {
+test "a slip's line keeps empty codes, spaces and accents, but escapes a slash" {
   expect line_for(:mixed(""), 2) == "Bundle 3: MIXED , 2 copies"
   expect line_for(:town(Town { region: " vd", code: "Écublens/1" }), 2)
-    == "Bundle 3: TOWN  vd/Écublens/1, 2 copies"
+    == "Bundle 3: TOWN  vd/Écublens%2F1, 2 copies"
+}
+
+test "every byte is written by the same rule in route, town and mixed slips" {
+  for byte in 0..256 {
+    code: Code = [u8(byte)]
+    is_escaped = byte < 32 or "/%\x7F".bytes.contains(code)
+    written: List<u8> = if is_escaped { code.percent_encode().into_bytes() } else { code }
+    expect line_for(:route(Route { region: code, town: code, code }), 1)
+      == concat(["Bundle 3: ROUTE ", written, "/", written, "/", written, ", 1 copy"])
+    expect line_for(:town(Town { region: code, code }), 1)
+      == concat(["Bundle 3: TOWN ", written, "/", written, ", 1 copy"])
+    expect line_for(:mixed(code), 1) == concat(["Bundle 3: MIXED ", written, ", 1 copy"])
+  }
 }
 
 fn at(region: [u8], town: [u8], code: [u8]) -> Route { Route { region, town, code } }

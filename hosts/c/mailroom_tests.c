@@ -84,9 +84,11 @@ static void test_byte_in_word(int byte, int word) {
   } else if (is_separator || (word == 0 && !isdigit(byte))) {
     expect(outcome, 1, "", "line 1: expected SUBSCRIBER REGION TOWN ROUTE\n");
   } else {
-    char bundle[100];
-    snprintf(bundle, sizeof bundle, "Bundle 1: ROUTE %.3s/%.3s/%.3s, 1 copy\n  %.3s\n", line + 4,
-             line + 8, line + 12, line);
+    char words[4][8] = {"111", "NNN", "TTT", "RRR"}, bundle[100];
+    bool is_escaped = byte == '/' || byte == '%' || iscntrl(byte);
+    sprintf(words[word] + 1, is_escaped ? "%%%02X%c" : "%c%c", byte, words[word][0]);
+    snprintf(bundle, sizeof bundle, "Bundle 1: ROUTE %s/%s/%s, 1 copy\n  %s\n", words[1], words[2],
+             words[3], words[0]);
     expect(outcome, 0, bundle, "");
   }
 }

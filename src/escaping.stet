@@ -1,0 +1,62 @@
+// Writes a code for a slip's line, so that it can't be misread or split the slip.
+
+pub spec fn has_no_control_byte(line: [u8]) -> Bool {
+  every byte in line { byte >= 0x20 and byte != 0x7F }
+}
+
+// How a slip's line spells the code.
+pub spec fn spelling(code: [u8]) -> [u8] {
+  claim has_no_control_byte(result) and not result.has('/')
+
+  code.flat_map(byte => byte_spelling(byte))
+}
+
+spec fn byte_spelling(byte: u8) -> [u8] {
+  if byte == '/' or byte == '%' or byte < 0x20 or byte == 0x7F {
+    ['%', hex_digit(byte / 16), hex_digit(byte % 16)]
+  } else {
+    [byte]
+  }
+}
+
+spec fn hex_digit(value: u8) -> u8 {
+  require value < 16
+
+  u8(if value < 10 { '0' + value } else { 'A' + value - 10 })
+}
+
+// std's `percent_encode` won't do, since it also escapes every byte above 0x7F.
+pub fn escape(code: [u8]) -> List<u8> {
+  claim result == spelling(code)
+
+  digits = "0123456789ABCDEF"
+  var escaped = List<u8>()
+  for at, byte in code {
+    invariant escaped == spelling(code[..at])
+
+    if byte is '/' | '%' | 0x00..=0x1F | 0x7F {
+      escaped.extend(['%', digits[byte / 16], digits[byte % 16]])
+    } else {
+      escaped.push(byte)
+    }
+  }
+
+  escaped
+}
+
+pub proof fn spellings_differ(one: [u8], other: [u8]) {
+  claim if spelling(one) == spelling(other) { one == other }
+
+  spelling_reads_back(one)
+  spelling_reads_back(other)
+}
+
+// Ordinary percent-decoding gives the code back.
+proof fn spelling_reads_back(code: [u8]) {
+  claim spelling(code).percent_decoded(false) == some(code)
+
+  if code.size > 0 {
+    spelling_reads_back(code[1..])
+    prove spelling(code) == byte_spelling(code[0]) + spelling(code[1..])
+  }
+}
