@@ -1,17 +1,7 @@
 # Notes
 
 ## Open questions
-- **May a mixed bundle cross regions?** SPEC.md pools by region, but lets only the final mixed
-  bundle be short. With several regions, both can hold only if what each region has left over is
-  pooled once more, so it is. If the post office forbids that, finish a mailing for each region.
-- **Can a label stand for several copies?** Here a label is one copy, and a subscriber who takes
-  three is pushed three times. Otherwise the rules could conflict: three labels of 4 copies don't
-  fit limits of 5 to 6.
-- **Should the last bundles be evened out even when none would be short?** Here they aren't, since
-  that would look further ahead than "just enough". With limits of 10 to 50, a route of 55 is tied
-  as 28 and 27, but one of 60 as 50 and 10.
-- **What is postal order?** Here it's by region, then town, then route, with the codes compared
-  byte by byte, as `strcmp` does. So `R10` comes before `R2`, and numbers need leading zeros.
+None.
 
 ## Rules that must always hold
 1. Every label lands in exactly one bundle.
@@ -29,6 +19,12 @@
     same.
 
 ## Other rules
+- What the regions leave over is pooled across regions.
+- A label is one copy, so a subscriber who takes three is pushed three times.
+- The last bundles are evened out only when one would otherwise be short. With limits of 10 to 50, a
+  route of 55 is tied as 28 and 27, but one of 60 as 50 and 10.
+- Postal order is by region, then town, then route, byte by byte. So `R10` comes before `R2`, and
+  numbers need leading zeros.
 - A route that can't be divided still gets as many full bundles as it can fill. Only its last
   labels, fewer than the minimum, are pooled. The same goes for a town's pool and a region's.
 - Each route or pool is tied in as few bundles as the limits allow. Those that are evened out differ

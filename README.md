@@ -10,7 +10,7 @@ bundles, which name no region.
 
 A full bundle is returned as soon as it can't cause an undersized leftover. With limits of 10 to 50,
 that's when 60 labels are waiting for its destination. Closer limits need a longer look ahead.
-NOTES.md has the finer rules, and the questions that SPEC.md leaves open.
+NOTES.md has the finer rules.
 
 ## Try it
 
