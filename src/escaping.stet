@@ -31,9 +31,7 @@ pub fn escape(code: [u8]) -> List<u8> {
 
   digits = "0123456789ABCDEF"
   var escaped = List<u8>()
-  for at, byte in code {
-    invariant escaped == spelling(code[..at])
-
+  for byte in code {
     if byte is '/' | '%' | 0x00..=0x1F | 0x7F {
       escaped.extend(['%', digits[byte / 16], digits[byte % 16]])
     } else {
@@ -44,15 +42,9 @@ pub fn escape(code: [u8]) -> List<u8> {
   escaped
 }
 
-pub proof fn spellings_differ(one: [u8], other: [u8]) {
-  claim if spelling(one) == spelling(other) { one == other }
-
-  spelling_reads_back(one)
-  spelling_reads_back(other)
-}
-
-// Ordinary percent-decoding gives the code back.
-proof fn spelling_reads_back(code: [u8]) {
+// Ordinary percent-decoding gives the code back, so no two codes are spelled the same.
+pub proof fn spelling_reads_back(code: [u8]) {
+  about spelling(code)
   claim spelling(code).percent_decoded(false) == some(code)
 
   if code.size > 0 {

@@ -1,6 +1,6 @@
 // Labels, the places that they go to, and the bundles that they travel in.
 
-import ./escaping { escape, has_no_control_byte, spelling, spellings_differ }
+import ./escaping { escape, has_no_control_byte, spelling }
 
 // The name of a region, a town or a route. It's any run of bytes, in any encoding.
 pub type Code = List<u8>
@@ -154,10 +154,9 @@ pub proof fn lines_tell_destinations_apart(one: Slip, other: Slip) {
   wordings_differ(one.destination, other.destination)
 }
 
+// No code is spelled with a slash, so a wording's slashes show where its codes end.
 proof fn wordings_differ(one: Destination, other: Destination) {
   claim if one.wording() == other.wording() { one == other }
-
-  prove if one.wording() == other.wording() { one.wording()[0] == other.wording()[0] }
 
   match (one, other) {
     (:route(a), :route(b)) => {
@@ -168,6 +167,8 @@ proof fn wordings_differ(one: Destination, other: Destination) {
         "ROUTE " + spelling(b.region) + "/" + spelling(b.town),
         spelling(b.code),
       )
+
+      // With the route's code off, the town's comes off the same way.
       cuts_agree(
         '/',
         "ROUTE " + spelling(a.region),
@@ -175,9 +176,6 @@ proof fn wordings_differ(one: Destination, other: Destination) {
         "ROUTE " + spelling(b.region),
         spelling(b.town),
       )
-      spellings_differ(a.region, b.region)
-      spellings_differ(a.town, b.town)
-      spellings_differ(a.code, b.code)
     }
     (:town(a), :town(b)) => {
       cuts_agree(
@@ -187,10 +185,7 @@ proof fn wordings_differ(one: Destination, other: Destination) {
         "TOWN " + spelling(b.region),
         spelling(b.code),
       )
-      spellings_differ(a.region, b.region)
-      spellings_differ(a.code, b.code)
     }
-    (:mixed(some(a)), :mixed(some(b))) => spellings_differ(a, b)
     else => {}
   }
 }
@@ -201,9 +196,5 @@ proof fn cuts_agree(mark: u8, head: [u8], tail: [u8], other_head: [u8], other_ta
     or not (tail.has(mark) or other_tail.has(mark))
   claim if head + [mark] + tail == other_head + [mark] + other_tail {
     head == other_head and tail == other_tail
-  } by {
-    prove (head + [mark] + tail)[head.size] == mark
-    prove (other_head + [mark] + other_tail)[other_head.size] == mark
-    prove head.size == other_head.size
   }
 }
