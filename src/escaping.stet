@@ -25,21 +25,19 @@ spec fn hex_digit(value: u8) -> u8 {
   u8(if value < 10 { '0' + value } else { 'A' + value - 10 })
 }
 
-// std's `percent_encode` won't do, since it also escapes every byte above 0x7F.
-pub fn escape(code: [u8]) -> List<u8> {
-  claim result == spelling(code)
+// Adds the code's spelling to `line`. std's `percent_encode` would also escape the bytes above
+// 0x7F.
+pub fn add_escaped(edit line: List<u8>, code: [u8]) {
+  claim line == old line + spelling(code)
 
   digits = "0123456789ABCDEF"
-  var escaped = List<u8>()
   for byte in code {
     if byte is '/' | '%' | 0x00..=0x1F | 0x7F {
-      escaped.extend(['%', digits[byte / 16], digits[byte % 16]])
+      line.extend(['%', digits[byte / 16], digits[byte % 16]])
     } else {
-      escaped.push(byte)
+      line.push(byte)
     }
   }
-
-  escaped
 }
 
 // Ordinary percent-decoding gives the code back, so no two codes are spelled the same.

@@ -1,6 +1,6 @@
 // Labels, the places that they go to, and the bundles that they travel in.
 
-import ./escaping { escape, has_no_control_byte, spelling }
+import ./escaping { add_escaped, has_no_control_byte, spelling }
 
 // The name of a region, a town or a route. It's any run of bytes, in any encoding.
 pub type Code = List<u8>
@@ -121,15 +121,39 @@ export fn Slip.line(self) -> List<u8> {
   // Nothing in the line can split the slip, or act as a command to the printer.
   claim has_no_control_byte(result)
 
-  heading: List<u8> = match @destination {
-    :route(route) =>
-      concat(["ROUTE ", escape(route.region), "/", escape(route.town), "/", escape(route.code)])
-    :town(town) => concat(["TOWN ", escape(town.region), "/", escape(town.code)])
-    :mixed(some(region)) => concat(["MIXED ", escape(region)])
-    :mixed(none) => "MIXED"
-  }
+  var line = List<u8>()
+  line.reserve(64)  // Most lines fit in this.
+  line.extend("Bundle {@number}: ")
+  add_wording(edit line, @destination)
+  line.extend(", ")
+  line.extend(@copies.with_noun("copy", "copies"))
+  line
+}
 
-  concat(["Bundle {@number}: ", heading, ", ", @copies.with_noun("copy", "copies")])
+fn add_wording(edit line: List<u8>, destination: Destination) {
+  claim line == old line + destination.wording()
+
+  match destination {
+    :route(route) => {
+      line.extend("ROUTE ")
+      add_escaped(edit line, route.region)
+      line.push('/')
+      add_escaped(edit line, route.town)
+      line.push('/')
+      add_escaped(edit line, route.code)
+    }
+    :town(town) => {
+      line.extend("TOWN ")
+      add_escaped(edit line, town.region)
+      line.push('/')
+      add_escaped(edit line, town.code)
+    }
+    :mixed(some(region)) => {
+      line.extend("MIXED ")
+      add_escaped(edit line, region)
+    }
+    :mixed(none) => line.extend("MIXED")
+  }
 }
 
 // Whoever sorts the bundles can go by the line alone, whatever the slips' numbers and counts.
