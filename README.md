@@ -91,14 +91,15 @@ The rest is only tested:
 - A slow model says what each call should return, with minimums up to 125. That checks the printing
   order, that bundles are as few and as even as NOTES.md says, that labels keep their order, and
   that those that are pooled are the last of their run.
-- Examples cover how codes compare.
+- Examples, and every pair of bytes, cover how codes compare.
 - The C interface and the demo are tested under sanitizers. The interface's tests include mailings
   of a million labels, every code of up to two bytes, and calls that stop for a lack of memory. The
   demo's include every byte in each word of a line, and reads that fail partway through one.
 
 Where the proofs stop:
 
-- They begin inside the C interface. Pointers and sizes are taken on trust.
+- They begin inside the C interface. That it passes a code's bytes through unchanged is only tested,
+  and pointers and sizes are taken on trust.
 - They don't limit time or memory. Close limits, such as 999 to 1000, can hold a whole route.
 - A whole mailing is a list, so it has at most 2^48 labels. Beyond that, each call is still proved
   to end, and its only possible panic is a run-time check that bundle numbers stay within 2^56.
