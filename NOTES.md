@@ -12,11 +12,17 @@ None.
 5. A cover slip never sends a paper to the wrong place, or miscounts its bundle.
 6. A full bundle is held back only while tying it could leave an undersized leftover.
 7. Each route, town and region bundles as many of the labels that reach it as the limits allow.
-8. Every call ends. None panics, unless memory or bundle numbers run out.
+8. Every call ends. None panics, unless memory or bundle numbers run out, or a sacked mailing's total
+   of copies reaches 2^63.
 9. No byte in a code ever stops a call, or comes back changed in a label, a slip's fields or an
    out-of-order refusal.
 10. A slip's line never holds a byte below 0x20, and two different destinations are never worded the
     same.
+11. Every bundle of a sacked mailing lands in exactly one sack, whose tag counts it rightly and names
+    a destination that includes the bundle's. The totals agree with the slips and tags.
+12. No sack exceeds the sack maximum, and none is empty. Only the final sack may fall below the sack
+    minimum, and then it's a mixed one with no region.
+13. Sacking never changes a bundle, its number, or the call that returns it.
 
 ## Other rules
 - What the regions leave over is pooled across regions.
@@ -42,3 +48,24 @@ None.
   `Bundle 1000: MIXED, 1,000 copies`.
 - The demo stops at a line that it can't read or mail, and exits with 1. What it has printed stands,
   but the labels that were still waiting aren't printed. A last line needs no line break.
+- Sack limits are in copies. They're refused unless the sack minimum is at least 1, and the sack
+  maximum is at least the sack minimum plus the bundle maximum less 1. If the bundle limits are bad
+  too, the refusal is for those.
+- The current route, town and region each have an open sack, and so does the whole mailing. A bundle
+  goes whole into the one for its slip's destination. If it would take that sack over the maximum,
+  the sack is closed first. One that's exactly full stays open until then, or until its place ends.
+- A place ends when a push leaves it, or at the finish. Its sack is closed if it has the minimum.
+  Otherwise its bundles pass to the next wider place's sack, one at a time and oldest first. The
+  whole mailing's last sack is closed even if it's short.
+- Within a call, the places take turns: route, town, region, mailing. Each takes the bundles passed
+  to it, then its own new ones, and then ends, if it's ending. A bundle for the new route comes last.
+- A sack is returned by the call that closes it. Sacks are numbered from 1 as they close, and list
+  their bundles' numbers in ascending order.
+- Sacking keeps no labels, and only totals for the sacks that it has returned. A refused label
+  changes no sack or total.
+- A tag's line writes its destination, its number and its counts as a slip's does.
+- In the totals, copies and bundles count by their slips, whatever sack they're in, and sacks by
+  their tags. Mixed includes those with a region and those without.
+- The demo prints totals only for a finished mailing, even an empty one. If it stops at a line, the
+  sacks that were still open aren't printed.
+- The demo's usage line names the sack limits, unless it was given exactly two arguments.
