@@ -1,4 +1,4 @@
-// Labels, the places that they go to, and the bundles that they travel in.
+// Labels, the places that they go to, and the bundles and sacks that they travel in.
 
 import ./escaping { add_escaped, has_no_control_byte, spelling }
 
@@ -127,6 +127,20 @@ export fn Slip.line(self) -> List<u8> {
   add_wording(edit line, @destination)
   line.extend(", ")
   line.extend(@copies.with_noun("copy", "copies"))
+  line
+}
+
+// A sack's tag. `number` is the sack's place in closing order, counted from 1.
+pub data Tag { number: Int, destination: Destination, bundles: Int, copies: Int }
+
+// A closed sack, with its bundles' numbers in ascending order.
+pub data Sack { tag: Tag, bundle_numbers: List<Int> }
+
+// Words the tag as one line, such as "Sack 2: TOWN NH/03301, 3 bundles, 41 copies".
+export fn Tag.line(self) -> List<u8> {
+  var line = "Sack {@number}: ".into_bytes()
+  add_wording(edit line, @destination)
+  line.extend(", {@bundles.with_noun("bundle")}, {@copies.with_noun("copy", "copies")}")
   line
 }
 

@@ -38,6 +38,17 @@ test "every byte is written by the same rule in route, town and mixed slips" {
   }
 }
 
+test "a tag's line is written as a slip's is, with a count of bundles too" {
+  town = Town { region: "NH", code: "03301" }
+  route = Route { region: "N\n", town: "T/U", code: "\xC9%" }
+  expect Tag { number: 2, destination: :town(town), bundles: 3, copies: 41 }.line()
+    == "Sack 2: TOWN NH/03301, 3 bundles, 41 copies"
+  expect Tag { number: 3, destination: :mixed(none), bundles: 1, copies: 1 }.line()
+    == "Sack 3: MIXED, 1 bundle, 1 copy"
+  expect Tag { number: 1000, destination: :route(route), bundles: 1000, copies: 2000 }.line()
+    == "Sack 1000: ROUTE N%0A/T%2FU/\xC9%25, 1,000 bundles, 2,000 copies"
+}
+
 fn at(region: [u8], town: [u8], code: [u8]) -> Route { Route { region, town, code } }
 
 test "postal order goes by region, then town, then route, byte by byte" {
