@@ -1,9 +1,10 @@
-// Groups a sorted stream of subscriber labels into route, town and mixed bundles.
+// Groups a sorted stream of subscriber labels into route, town and mixed bundles, and sacks them.
 
 import ./src/postal {
-  Bundle, Destination, Label, Route, Town, copies_inside, copies_to, has_route, have_true_slips,
-  is_pooled, labels_in,
+  Bundle, Destination, Label, Route, Sack, Town, copies_inside, copies_to, has_route,
+  have_true_slips, is_pooled, labels_in,
 }
+import ./src/sacking { Rack }
 import ./src/sizing { Limits, ending_loses_nothing }
 import ./src/tying { Bench, Pool, are_within, end_within, out_of_bundle_numbers }
 
@@ -276,3 +277,43 @@ fn pool_for_town(route: Route) -> Pool {
 }
 
 fn pool_for_region(route: Route) -> Pool { Pool.new(:mixed(route.region)) }
+
+// The sack minimum is below 1, or the sack maximum is below the sack minimum plus the bundle
+// maximum less 1.
+pub data BadSackLimits { sack_min: Int, sack_max: Int }
+
+// The bundles that a call gives, in printing order, and the sacks that it closed, in that order.
+pub data Batch { bundles: List<Bundle>, sacks: List<Sack> }
+
+// One mailing whose bundles are sacked too.
+pub unique type Sacker { bundler: Bundler, rack: Rack }
+
+// Begins a mailing whose bundles have from `min` to `max` copies, and whose sacks have from
+// `sack_min` to `sack_max` copies.
+export fn Sacker.new(min: Int, max: Int, sack_min: Int, sack_max: Int) -> Sacker
+    fails BadLimits | BadSackLimits {
+  bundler = Bundler.new(min, max)
+
+  // With this much room, a sack that can't take another bundle already has the minimum.
+  if not (1 <= sack_min <= sack_max and sack_max - sack_min >= max - 1) {
+    fail BadSackLimits { sack_min, sack_max }
+  }
+
+  Sacker { bundler, rack: Rack.new(Limits { min: sack_min, max: sack_max }) }
+}
+
+// Adds the next label as `Bundler.push` does, and also returns the sacks that this closes.
+export fn Sacker.push(edit self, label: Label) -> Batch fails OutOfOrder {
+  bundles = @bundler.push(label)
+  for bundle in bundles { @rack.add(bundle.slip) }
+  @rack.move_to(@bundler.route_pool.destination)
+  Batch { bundles, sacks: @rack.collect() }
+}
+
+// Ends the mailing, and returns the rest of its bundles and sacks. This frees the sacker.
+export fn Sacker.finish(take self) -> Batch {
+  bundles = (take @bundler).finish()
+  for bundle in bundles { @rack.add(bundle.slip) }
+  @rack.finish()
+  Batch { bundles, sacks: @rack.collect() }
+}

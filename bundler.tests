@@ -171,3 +171,86 @@ test "the largest limits are accepted" {
   expect slips(top - 1, top, [("N/1/A", 3)]) == ["Bundle 1: MIXED, 3 copies"]
   expect slips(1, top, [("N/1/A", 3)]) == ["Bundle 1: ROUTE N/1/A, 3 copies"]
 }
+
+fn describe(call: Str, sack: Sack) -> Text {
+  "{call} closes {sack.tag.line().utf8_lossy()} {sack.bundle_numbers}"
+}
+
+// Mails so many copies to each route, and says which call closes each sack, and what's in it.
+fn sacked(take sacker: Sacker, runs: [([u8], Int)]) -> List<Text> {
+  var lines = List<Text>(), pushes = 0
+  for (path, copies) in runs {
+    for _ in 0..copies {
+      pushes += 1
+      for sack in sacker.push(label_for(path)).sacks { lines.push(describe("push {pushes}", sack)) }
+    }
+  }
+
+  lines + sacker.finish().sacks.map(sack => describe("finish", sack))
+}
+
+test "a sack is closed when the next bundle won't fit, or when its place ends with the minimum" {
+  runs: List<([u8], Int)> = [("N/T/A", 110), ("N/T/B", 7), ("N/T/C", 7), ("N/U/A", 23)]
+  expect sacked(Sacker.new(10, 50, 24, 100), runs) == [
+    "push 111 closes Sack 1: ROUTE N/T/A, 2 bundles, 100 copies [1, 2]",
+    "push 125 closes Sack 2: TOWN N/T, 2 bundles, 24 copies [3, 4]",
+    "finish closes Sack 3: MIXED, 1 bundle, 23 copies [5]",
+  ]
+}
+
+test "a short sack's bundles pass on one at a time, so they may part" {
+  runs: List<([u8], Int)> = [("N/T/A", 4), ("N/T/B", 4), ("N/U/A", 4), ("V/W/A", 1)]
+  expect sacked(Sacker.new(2, 2, 5, 6), runs) == [
+    "push 9 closes Sack 1: TOWN N/T, 3 bundles, 6 copies [1, 2, 3]",
+    "push 13 closes Sack 2: MIXED N, 3 bundles, 6 copies [4, 5, 6]",
+    "finish closes Sack 3: MIXED, 1 bundle, 1 copy [7]",
+  ]
+}
+
+test "a place takes the bundles that are passed to it before its own" {
+  runs: List<([u8], Int)> = [("N/T/A", 3), ("N/T/B", 2), ("N/T/C", 4), ("N/T/D", 6)]
+  expect sacked(Sacker.new(3, 3, 4, 6), runs) == [
+    "push 10 closes Sack 1: TOWN N/T, 2 bundles, 6 copies [1, 2]",
+    "finish closes Sack 2: ROUTE N/T/D, 2 bundles, 6 copies [4, 5]",
+    "finish closes Sack 3: MIXED, 1 bundle, 3 copies [3]",
+  ]
+
+  // The town's own bundle comes in the very push that passes it bundle 2.
+  var sacker = Sacker.new(3, 3, 4, 6), batches = List<Batch>()
+  for (path, copies) in runs {
+    for _ in 0..copies { batches.push(sacker.push(label_for(path))) }
+  }
+
+  expect batches[9].bundles.map(bundle => bundle.slip.line()) == ["Bundle 3: TOWN N/T, 3 copies"]
+  expect sacker.finish().bundles.is_empty()
+}
+
+test "a refused label closes no sack, and a tag's fields have the codes as they were pushed" {
+  [a, b, c] = ["A", "B", "C"].map(code => Route { region: "N", town: "T/U", code: code.bytes })
+    else panic("there are three")
+  var sacker = Sacker.new(1, 1, 2, 2)
+  expect sacker.push(Label { subscriber: 1, route: b }).sacks.is_empty()
+  expect sacker.push(Label { subscriber: 2, route: b }).sacks.is_empty()
+  expect sacker.push(Label { subscriber: 3, route: a }) fails OutOfOrder { latest: b }
+
+  sacks = sacker.push(Label { subscriber: 4, route: c }).sacks
+  expect sacks.map(sack => describe("push 4", sack))
+    == ["push 4 closes Sack 1: ROUTE N/T%2FU/B, 2 bundles, 2 copies [1, 2]"]
+  expect sacks[0].tag.destination == :route(b)
+  expect sacked(sacker, []) == ["finish closes Sack 2: MIXED, 1 bundle, 1 copy [3]"]
+}
+
+test "sack limits have to leave room for a bundle, however large they are" {
+  (bottom, top) = (Int.min_value(), Int.max_value())
+  for (sack_min, sack_max) in [(6, 10), (1, 5), (top - 4, top)] {
+    _ = Sacker.new(3, 5, sack_min, sack_max)
+  }
+
+  for (sack_min, sack_max) in [(6, 9), (1, 4), (0, 10), (top, top), (bottom, top), (1, bottom)] {
+    expect Sacker.new(3, 5, sack_min, sack_max) fails BadSackLimits { sack_min, sack_max }
+  }
+
+  _ = Sacker.new(1, top, 1, top)
+  expect Sacker.new(1, top, 2, top) fails BadSackLimits { sack_min: 2, sack_max: top }
+  expect Sacker.new(6, 5, 0, 0) fails BadLimits { min: 6, max: 5 }
+}

@@ -46,6 +46,26 @@ pub proof fn destinations_nest(one: Destination, other: Destination, route: Rout
   claim if one.serves(route) and one != other { one.covers(other) != other.covers(one) }
 }
 
+// What `covers` is for claims, this is for code.
+pub fn Destination.includes(self, other: Destination) -> Bool {
+  match self {
+    :town(town) if other is :route(route) => town.region == route.region and town.code == route.town
+    :mixed(some(region)) if other is :route(route) => region == route.region
+    :mixed(some(region)) if other is :town(town) => region == town.region
+    :mixed(none) => true
+    else => self == other
+  }
+}
+
+// A route's town, a town's region, or else the whole mailing.
+pub fn Destination.wider(self) -> Destination {
+  match self {
+    :route(route) => :town(Town { region: route.region, code: route.town })
+    :town(town) => :mixed(town.region)
+    :mixed(_) => :mixed(none)
+  }
+}
+
 // Whether a mailing that has reached `route` is past all of this destination's routes.
 pub spec fn Destination.is_behind(self, route: Route) -> Bool {
   match self {

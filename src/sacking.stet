@@ -1,0 +1,73 @@
+// Fills sacks with bundles, going by their slips alone.
+
+import ./postal { Destination, Sack, Slip, Tag }
+import ./sizing { Limits }
+
+// All that an open sack keeps of a bundle.
+data Entry { number: Int, copies: Int }
+
+data OpenSack { destination: Destination, entries: List<Entry>, copies: Int }
+
+// The rack where sacks hang while they're filled. Closed ones wait until the caller collects them.
+pub type Rack {
+  limits: Limits,
+
+  // The widest comes first, and each includes the next. A place has none until it gets a bundle.
+  open: List<OpenSack> = [],
+  closed: List<Sack> = [],
+  collected: Int = 0,
+}
+
+pub fn Rack.new(limits: Limits) -> Rack { Rack { limits } }
+
+// Sacks the next bundle in printing order. A pool only gives a bundle just as the places inside it
+// end, so following the slips gives each place its turn, the narrowest first.
+pub fn Rack.add(edit self, slip: Slip) {
+  @move_to(slip.destination)
+  @put(slip.destination, Entry { number: slip.number, copies: slip.copies })
+}
+
+// Ends each place that doesn't include `next`. Its sack is closed, or emptied into a wider one.
+pub fn Rack.move_to(edit self, next: Destination) {
+  while @open.last() is some(narrowest) and not narrowest.destination.includes(next) {
+    if narrowest.copies >= @limits.min { @close_narrowest() } else { @pass_on_narrowest() }
+  }
+}
+
+// Ends every place, and closes the whole mailing's sack even if it's short.
+pub fn Rack.finish(edit self) {
+  @move_to(:mixed(none))
+  if not @open.is_empty() { @close_narrowest() }
+}
+
+// Removes the closed sacks, and returns them in the order that they closed.
+pub fn Rack.collect(edit self) -> List<Sack> {
+  @collected += @closed.size
+  @closed.take()
+}
+
+fn Rack.put(edit self, destination: Destination, entry: Entry) {
+  if edit @open.last() is some(sack) and sack.destination == destination {
+    if entry.copies <= @limits.max - sack.copies {
+      sack.entries.push(entry)
+      sack.copies += entry.copies
+      return
+    }
+
+    @close_narrowest()
+  }
+
+  @open.push(OpenSack { destination, entries: [entry], copies: entry.copies })
+}
+
+fn Rack.pass_on_narrowest(edit self) {
+  sack = @open.remove(@open.size - 1)
+  wider = sack.destination.wider()
+  for entry in sack.entries { @put(wider, entry) }
+}
+
+fn Rack.close_narrowest(edit self) {
+  OpenSack { destination, entries, copies } = @open.remove(@open.size - 1)
+  tag = Tag { number: @collected + @closed.size + 1, destination, bundles: entries.size, copies }
+  @closed.push(Sack { tag, bundle_numbers: entries.map(entry => entry.number) })
+}
