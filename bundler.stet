@@ -6,6 +6,7 @@ import ./src/postal {
 }
 import ./src/sacking { Rack }
 import ./src/sizing { Limits, ending_loses_nothing }
+import ./src/totals { Totals }
 import ./src/tying { Bench, Pool, are_within, end_within, out_of_bundle_numbers }
 
 // The minimum is below 1, or above the maximum.
@@ -285,6 +286,9 @@ pub data BadSackLimits { sack_min: Int, sack_max: Int }
 // The bundles that a call gives, in printing order, and the sacks that it closed, in that order.
 pub data Batch { bundles: List<Bundle>, sacks: List<Sack> }
 
+// A mailing's last bundles and sacks, and the totals for all of it.
+pub data Finished { rest: Batch, totals: Totals }
+
 // One mailing whose bundles are sacked too.
 pub unique type Sacker { bundler: Bundler, rack: Rack }
 
@@ -310,10 +314,11 @@ export fn Sacker.push(edit self, label: Label) -> Batch fails OutOfOrder {
   Batch { bundles, sacks: @rack.collect() }
 }
 
-// Ends the mailing, and returns the rest of its bundles and sacks. This frees the sacker.
-export fn Sacker.finish(take self) -> Batch {
+// Ends the mailing, and returns the rest of its bundles and sacks, with its totals. This frees the
+// sacker.
+export fn Sacker.finish(take self) -> Finished {
   bundles = (take @bundler).finish()
   for bundle in bundles { @rack.add(bundle.slip) }
   @rack.finish()
-  Batch { bundles, sacks: @rack.collect() }
+  Finished { rest: Batch { bundles, sacks: @rack.collect() }, totals: @rack.totals }
 }

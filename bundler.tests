@@ -1,3 +1,5 @@
+import ./src/totals { Tally }
+
 // Reads a route that's written as "region/town/code".
 fn route_at(path: [u8]) -> Route {
   [region, town, code] = path.split('/').list() else panic("a route has three parts")
@@ -172,11 +174,14 @@ test "the largest limits are accepted" {
   expect slips(1, top, [("N/1/A", 3)]) == ["Bundle 1: ROUTE N/1/A, 3 copies"]
 }
 
+fn counts(tally: Tally) -> Text { "{tally.copies}, {tally.bundles}, {tally.sacks}" }
+
 fn describe(call: Str, sack: Sack) -> Text {
   "{call} closes {sack.tag.line().utf8_lossy()} {sack.bundle_numbers}"
 }
 
-// Mails so many copies to each route, and says which call closes each sack, and what's in it.
+// Mails so many copies to each route, and says which call closes each sack, and what's in it. The
+// last line has the totals of copies, bundles and sacks.
 fn sacked(take sacker: Sacker, runs: [([u8], Int)]) -> List<Text> {
   var lines = List<Text>(), pushes = 0
   for (path, copies) in runs {
@@ -186,7 +191,12 @@ fn sacked(take sacker: Sacker, runs: [([u8], Int)]) -> List<Text> {
     }
   }
 
-  lines + sacker.finish().sacks.map(sack => describe("finish", sack))
+  Finished { rest, totals } = sacker.finish()
+  for sack in rest.sacks { lines.push(describe("finish", sack)) }
+  lines.push(
+    "route {counts(totals.route)}; town {counts(totals.town)}; mixed {counts(totals.mixed)}"
+  )
+  lines
 }
 
 test "a sack is closed when the next bundle won't fit, or when its place ends with the minimum" {
@@ -195,6 +205,7 @@ test "a sack is closed when the next bundle won't fit, or when its place ends wi
     "push 111 closes Sack 1: ROUTE N/T/A, 2 bundles, 100 copies [1, 2]",
     "push 125 closes Sack 2: TOWN N/T, 2 bundles, 24 copies [3, 4]",
     "finish closes Sack 3: MIXED, 1 bundle, 23 copies [5]",
+    "route 133, 4, 1; town 14, 1, 1; mixed 0, 0, 1",
   ]
 }
 
@@ -204,6 +215,7 @@ test "a short sack's bundles pass on one at a time, so they may part" {
     "push 9 closes Sack 1: TOWN N/T, 3 bundles, 6 copies [1, 2, 3]",
     "push 13 closes Sack 2: MIXED N, 3 bundles, 6 copies [4, 5, 6]",
     "finish closes Sack 3: MIXED, 1 bundle, 1 copy [7]",
+    "route 12, 6, 0; town 0, 0, 1; mixed 1, 1, 2",
   ]
 }
 
@@ -213,6 +225,7 @@ test "a place takes the bundles that are passed to it before its own" {
     "push 10 closes Sack 1: TOWN N/T, 2 bundles, 6 copies [1, 2]",
     "finish closes Sack 2: ROUTE N/T/D, 2 bundles, 6 copies [4, 5]",
     "finish closes Sack 3: MIXED, 1 bundle, 3 copies [3]",
+    "route 12, 4, 1; town 3, 1, 1; mixed 0, 0, 1",
   ]
 
   // The town's own bundle comes in the very push that passes it bundle 2.
@@ -222,7 +235,7 @@ test "a place takes the bundles that are passed to it before its own" {
   }
 
   expect batches[9].bundles.map(bundle => bundle.slip.line()) == ["Bundle 3: TOWN N/T, 3 copies"]
-  expect sacker.finish().bundles.is_empty()
+  expect sacker.finish().rest.bundles.is_empty()
 }
 
 test "a refused label closes no sack, and a tag's fields have the codes as they were pushed" {
@@ -237,7 +250,14 @@ test "a refused label closes no sack, and a tag's fields have the codes as they 
   expect sacks.map(sack => describe("push 4", sack))
     == ["push 4 closes Sack 1: ROUTE N/T%2FU/B, 2 bundles, 2 copies [1, 2]"]
   expect sacks[0].tag.destination == :route(b)
-  expect sacked(sacker, []) == ["finish closes Sack 2: MIXED, 1 bundle, 1 copy [3]"]
+  expect sacked(sacker, []) == [
+    "finish closes Sack 2: MIXED, 1 bundle, 1 copy [3]",
+    "route 3, 3, 1; town 0, 0, 0; mixed 0, 0, 1",
+  ]
+}
+
+test "an empty mailing closes no sack, and its totals are zero" {
+  expect sacked(Sacker.new(1, 1, 1, 1), []) == ["route 0, 0, 0; town 0, 0, 0; mixed 0, 0, 0"]
 }
 
 test "sack limits have to leave room for a bundle, however large they are" {

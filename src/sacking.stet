@@ -2,6 +2,7 @@
 
 import ./postal { Destination, Sack, Slip, Tag }
 import ./sizing { Limits }
+import ./totals { Totals }
 
 // All that an open sack keeps of a bundle.
 data Entry { number: Int, copies: Int }
@@ -15,7 +16,7 @@ pub type Rack {
   // The widest comes first, and each includes the next. A place has none until it gets a bundle.
   open: List<OpenSack> = [],
   closed: List<Sack> = [],
-  collected: Int = 0,
+  pub readonly totals: Totals = Totals {},
 }
 
 pub fn Rack.new(limits: Limits) -> Rack { Rack { limits } }
@@ -25,6 +26,7 @@ pub fn Rack.new(limits: Limits) -> Rack { Rack { limits } }
 pub fn Rack.add(edit self, slip: Slip) {
   @move_to(slip.destination)
   @put(slip.destination, Entry { number: slip.number, copies: slip.copies })
+  @totals.add_bundle(slip)
 }
 
 // Ends each place that doesn't include `next`. Its sack is closed, or emptied into a wider one.
@@ -41,10 +43,7 @@ pub fn Rack.finish(edit self) {
 }
 
 // Removes the closed sacks, and returns them in the order that they closed.
-pub fn Rack.collect(edit self) -> List<Sack> {
-  @collected += @closed.size
-  @closed.take()
-}
+pub fn Rack.collect(edit self) -> List<Sack> { @closed.take() }
 
 fn Rack.put(edit self, destination: Destination, entry: Entry) {
   if edit @open.last() is some(sack) and sack.destination == destination {
@@ -68,6 +67,7 @@ fn Rack.pass_on_narrowest(edit self) {
 
 fn Rack.close_narrowest(edit self) {
   OpenSack { destination, entries, copies } = @open.remove(@open.size - 1)
-  tag = Tag { number: @collected + @closed.size + 1, destination, bundles: entries.size, copies }
+  tag = Tag { number: @totals.sacks() + 1, destination, bundles: entries.size, copies }
+  @totals.add_sack(tag)
   @closed.push(Sack { tag, bundle_numbers: entries.map(entry => entry.number) })
 }

@@ -1,0 +1,33 @@
+// Adds up a mailing for the post office's statement.
+
+import ./postal { Destination, Slip, Tag }
+
+pub data Tally { copies: Int = 0, bundles: Int = 0, sacks: Int = 0 }
+
+// Copies and bundles count by their slips, whatever sack they're in, and sacks count by their tags.
+// `mixed` includes those with a region and those without.
+pub data Totals { route: Tally = Tally {}, town: Tally = Tally {}, mixed: Tally = Tally {} }
+
+// Words the tally, as in "7 copies, 2 bundles, 1 sack".
+export fn Tally.line(self) -> List<u8> {
+  copies = @copies.with_noun("copy", "copies")
+  "{copies}, {@bundles.with_noun("bundle")}, {@sacks.with_noun("sack")}".into_bytes()
+}
+
+pub fn Totals.sacks(self) -> Int { @route.sacks + @town.sacks + @mixed.sacks }
+
+pub fn Totals.add_bundle(edit self, slip: Slip) {
+  edit tally = @tally_for(slip.destination)
+  tally.copies += slip.copies
+  tally.bundles += 1
+}
+
+pub fn Totals.add_sack(edit self, tag: Tag) { @tally_for(tag.destination).sacks += 1 }
+
+fn Totals.tally_for(self, destination: Destination) -> edit Tally {
+  match destination {
+    :route(_) => @route
+    :town(_) => @town
+    :mixed(_) => @mixed
+  }
+}
