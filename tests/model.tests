@@ -42,7 +42,7 @@ fn model_sizes(fewest: Int, most: Int, enough: Int, copies: Int) -> List<Int> {
   sizes + hands
 }
 
-fn destinations(route: Route) -> List<Destination> {
+pub fn destinations(route: Route) -> List<Destination> {
   town = Town { region: route.region, code: route.town }
   [:route(route), :town(town), :mixed(route.region), :mixed(none)]
 }
@@ -92,7 +92,7 @@ fn model_calls(fewest: Int, most: Int, labels: [Label]) -> List<List<Bundle>> {
 }
 
 // Makes a run of labels for each count, with `width` routes in a town and towns in a region.
-fn labels_for(counts: [Int], width: Int) -> List<Label> {
+pub fn labels_for(counts: [Int], width: Int) -> List<Label> {
   var labels = List<Label>()
   for at, count in counts {
     region = (at / width / width).zero_pad(6)
@@ -163,10 +163,10 @@ test "enough short routes to make every pool release bundles before it ends" {
   check_mailing(4, each(4, 5, 9), labels_for(counts, each(1, 3, 9)))
 }
 
-type Minimum = Int where 1 <= it <= 9
-type Room = Int where 0 <= it <= 6
-type Count = Int where 0 <= it <= 30
-type Width = Int where 1 <= it <= 5
+pub type Minimum = Int where 1 <= it <= 9
+pub type Room = Int where 0 <= it <= 6
+pub type Count = Int where 0 <= it <= 30
+pub type Width = Int where 1 <= it <= 5
 
 test "generated mailings" (fewest: Minimum, room: Room, counts: List<Count>, width: Width) {
   check_mailing(fewest, fewest + room, labels_for(counts.map(count => Int(count)), width))
@@ -174,7 +174,7 @@ test "generated mailings" (fewest: Minimum, room: Room, counts: List<Count>, wid
 
 // Makes about 12,000 copies. Most routes are too short for a bundle, so that the pools fill up, and
 // the rest are within a copy of a count where the rules change.
-fn awkward_counts(fewest: Int, most: Int, seed: u64) -> List<Int> {
+pub fn awkward_counts(fewest: Int, most: Int, seed: u64) -> List<Int> {
   edges = [fewest, most, most + fewest, 2 * most, look_ahead(fewest, most)]
   var rng = random.new(seed), counts = List<Int>()
   while counts.sum() < 12_000 {
