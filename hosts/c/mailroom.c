@@ -9,6 +9,14 @@
 
 #include "bundler.h"
 
+typedef struct {
+  bool has_sacks;
+  union {
+    bundler_Bundler bundler;
+    bundler_Sacker sacker;
+  };
+} Mailing;
+
 // With a capacity of 0, the library only reads the bytes.
 static bundler_U8List borrow(const char *text) {
   return (bundler_U8List){(uint8_t *)text, strlen(text), 0};
@@ -44,13 +52,16 @@ static bool parse_label(char *line, size_t size, bundler_Label *label) {
   return true;
 }
 
-static void print_and_free(bundler_BundleList bundles) {
+static void print_line_and_free(bundler_U8List line) {
+  fwrite(line.data, 1, line.size, stdout);
+  putchar('\n');
+  bundler_drop_U8List(&line);
+}
+
+static void print_bundles_and_free(bundler_BundleList bundles) {
   for (size_t i = 0; i < bundles.size; i++) {
     const bundler_Bundle *bundle = &bundles.data[i];
-    bundler_U8List slip = bundler_Slip_line(&bundle->slip);
-    fwrite(slip.data, 1, slip.size, stdout);
-    putchar('\n');
-    bundler_drop_U8List(&slip);
+    print_line_and_free(bundler_Slip_line(&bundle->slip));
 
     // A real mailroom would look up each subscriber's address here.
     for (size_t j = 0; j < bundle->labels.size; j++) {
@@ -62,28 +73,65 @@ static void print_and_free(bundler_BundleList bundles) {
   bundler_drop_BundleList(&bundles);
 }
 
-// Pushes a line's label, and prints the bundles that are ready. Returns what was wrong, or NULL.
-static const char *mail_line(bundler_Bundler *bundler, char *line, size_t size) {
+static void print_batch_and_free(bundler_Batch batch) {
+  print_bundles_and_free(batch.bundles);
+  for (size_t i = 0; i < batch.sacks.size; i++) {
+    const bundler_Sack *sack = &batch.sacks.data[i];
+    print_line_and_free(bundler_Tag_line(&sack->tag));
+    for (size_t j = 0; j < sack->bundle_numbers.size; j++) {
+      printf("  %" PRId64, sack->bundle_numbers.data[j]);
+    }
+    putchar('\n');
+  }
+
+  bundler_drop_SackList(&batch.sacks);
+}
+
+static void print_total(const char *name, const bundler_Tally *tally) {
+  printf("Total %s: ", name);
+  print_line_and_free(bundler_Tally_line(tally));
+}
+
+// Takes what bundler_TRY gave for a push. Outside that, a lack of memory would abort the process.
+static void exit_if_stopped(int status, const bundler_Label *label) {
+  if (status == bundler_RETURNED) return;
+
+  fprintf(stderr, "subscriber %" PRIu64 ": %s\n", label->subscriber, bundler_stopped());
+  exit(1);  // A call that stops loses its mailing, so there's nothing to free.
+}
+
+// These two push a label, and print what's ready. They return false if it's out of order.
+static bool push_to_bundler(bundler_Bundler *bundler, const bundler_Label *label) {
+  bundler_BundleListOrOutOfOrder pushed;
+  exit_if_stopped(bundler_TRY(NULL, pushed = bundler_Bundler_push(bundler, label)), label);
+
+  bool is_ok = pushed.kind == bundler_BundleListOrOutOfOrder_ok;
+  if (is_ok) print_bundles_and_free(pushed.ok);
+  else bundler_drop_OutOfOrder(&pushed.failed);
+  return is_ok;
+}
+
+static bool push_to_sacker(bundler_Sacker *sacker, const bundler_Label *label) {
+  bundler_BatchOrOutOfOrder pushed;
+  exit_if_stopped(bundler_TRY(NULL, pushed = bundler_Sacker_push(sacker, label)), label);
+
+  bool is_ok = pushed.kind == bundler_BatchOrOutOfOrder_ok;
+  if (is_ok) print_batch_and_free(pushed.ok);
+  else bundler_drop_OutOfOrder(&pushed.failed);
+  return is_ok;
+}
+
+// Pushes a line's label. Returns what was wrong, or NULL.
+static const char *mail_line(Mailing *mailing, char *line, size_t size) {
   bundler_Label label;
   if (!parse_label(line, size, &label)) return "expected SUBSCRIBER REGION TOWN ROUTE";
 
-  // Outside bundler_TRY, a lack of memory would abort the process.
-  bundler_BundleListOrOutOfOrder pushed;
-  if (bundler_TRY(NULL, pushed = bundler_Bundler_push(bundler, &label)) != bundler_RETURNED) {
-    fprintf(stderr, "subscriber %" PRIu64 ": %s\n", label.subscriber, bundler_stopped());
-    exit(1);  // A call that stops loses its bundler, so there's nothing to free.
-  }
-
-  if (pushed.kind == bundler_BundleListOrOutOfOrder_failed) {
-    bundler_drop_OutOfOrder(&pushed.failed);
-    return "out of postal order";
-  }
-
-  print_and_free(pushed.ok);
-  return NULL;
+  bool is_ok = mailing->has_sacks ? push_to_sacker(&mailing->sacker, &label)
+                                  : push_to_bundler(&mailing->bundler, &label);
+  return is_ok ? NULL : "out of postal order";
 }
 
-static bool mail_input(bundler_Bundler *bundler) {
+static bool mail_input(Mailing *mailing) {
   char *line = NULL;
   size_t capacity = 0, line_number = 0;
   const char *problem = NULL;
@@ -93,7 +141,7 @@ static bool mail_input(bundler_Bundler *bundler) {
     if (size < 0 || ferror(stdin)) break;
 
     line_number++;
-    problem = mail_line(bundler, line, (size_t)size);
+    problem = mail_line(mailing, line, (size_t)size);
   }
 
   if (problem) fprintf(stderr, "line %zu: %s\n", line_number, problem);
@@ -103,26 +151,73 @@ static bool mail_input(bundler_Bundler *bundler) {
   return !problem && feof(stdin);
 }
 
+// Begins a mailing with its two limits, or four. Returns what they need, if they're bad, or NULL.
+static const char *begin(Mailing *mailing, const int64_t *limits) {
+  const char *bundles_need = "the limits need 1 <= MIN <= MAX";
+  const char *sacks_need = "the sack limits need SACK_MIN >= 1 and SACK_MAX >= SACK_MIN + MAX - 1";
+  if (mailing->has_sacks) {
+    bundler_SackerOrBadLimitsOrBadSackLimits made =
+        bundler_Sacker_new(limits[0], limits[1], limits[2], limits[3]);
+    if (made.kind == bundler_SackerOrBadLimitsOrBadSackLimits_failed) {
+      bool is_for_bundles = made.failed.kind == bundler_BadLimitsOrBadSackLimits_BadLimits;
+      return is_for_bundles ? bundles_need : sacks_need;
+    }
+    mailing->sacker = made.ok;
+  } else {
+    bundler_BundlerOrBadLimits made = bundler_Bundler_new(limits[0], limits[1]);
+    if (made.kind == bundler_BundlerOrBadLimits_failed) return bundles_need;
+    mailing->bundler = made.ok;
+  }
+
+  return NULL;
+}
+
+static void finish(Mailing *mailing) {
+  if (!mailing->has_sacks) {
+    print_bundles_and_free(bundler_Bundler_finish((bundler_BundlerTaken){&mailing->bundler}));
+    return;
+  }
+
+  bundler_Finished finished = bundler_Sacker_finish((bundler_SackerTaken){&mailing->sacker});
+  print_batch_and_free(finished.rest);
+  print_total("ROUTE", &finished.totals.route);
+  print_total("TOWN", &finished.totals.town);
+  print_total("MIXED", &finished.totals.mixed);
+}
+
+static bool parse_limits(int count, char **words, int64_t *limits) {
+  if (count != 2 && count != 4) return false;
+
+  for (int i = 0; i < count; i++) {
+    uint64_t limit;
+    if (!parse_number(words[i], INT64_MAX, &limit)) return false;
+    limits[i] = (int64_t)limit;
+  }
+  return true;
+}
+
 int main(int argc, char **argv) {
-  uint64_t min, max;
-  if (argc != 3 || !parse_number(argv[1], INT64_MAX, &min) ||
-      !parse_number(argv[2], INT64_MAX, &max)) {
-    fputs("usage: mailroom MIN MAX < LABELS\n", stderr);
+  int64_t limits[4];
+  if (!parse_limits(argc - 1, argv + 1, limits)) {
+    const char *sack_limits = argc == 3 ? "" : " [SACK_MIN SACK_MAX]";
+    fprintf(stderr, "usage: mailroom MIN MAX%s < LABELS\n", sack_limits);
     return 2;
   }
 
-  bundler_BundlerOrBadLimits made = bundler_Bundler_new((int64_t)min, (int64_t)max);
-  if (made.kind == bundler_BundlerOrBadLimits_failed) {
-    fputs("the limits need 1 <= MIN <= MAX\n", stderr);
+  Mailing mailing = {.has_sacks = argc == 5};
+  const char *problem = begin(&mailing, limits);
+  if (problem) {
+    fprintf(stderr, "%s\n", problem);
     return 2;
   }
 
-  if (!mail_input(&made.ok)) {
-    bundler_drop_Bundler(&made.ok);
+  if (!mail_input(&mailing)) {
+    if (mailing.has_sacks) bundler_drop_Sacker(&mailing.sacker);
+    else bundler_drop_Bundler(&mailing.bundler);
     return 1;
   }
 
-  print_and_free(bundler_Bundler_finish((bundler_BundlerTaken){&made.ok}));
+  finish(&mailing);
   if (fflush(stdout) != 0 || ferror(stdout)) {
     fputs("can't print the bundles\n", stderr);
     return 1;
