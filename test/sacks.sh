@@ -80,3 +80,6 @@ Bundle 2: ROUTE N/T/C, 1 copy
 Sack 1: ROUTE N/T/B, 1 bundle, 1 copy
   1
 '
+
+compile sack_tests
+$dir/sack_tests
