@@ -4,7 +4,7 @@ import ./src/postal {
   Bundle, Destination, Label, Route, Sack, Town, copies_inside, copies_to, has_route,
   have_true_slips, is_pooled, labels_in,
 }
-import ./src/sacking { Rack }
+import ./src/sacking { Rack, are_filled, end_filled, fits }
 import ./src/sizing { Limits, ending_loses_nothing }
 import ./src/totals { Totals }
 import ./src/tying { Bench, Pool, are_within, end_within, out_of_bundle_numbers }
@@ -291,11 +291,22 @@ pub data Finished { rest: Batch, totals: Totals }
 
 // One mailing whose bundles are sacked too.
 pub unique type Sacker { bundler: Bundler, rack: Rack }
+  claim fits(@rack.limits, @bundler.limits().max)
+
+  // Each sack is returned by the call that closes it.
+  claim @rack.closed.size == 0
+
+pub spec fn Sacker.limits(self) -> Limits { @rack.limits }
 
 // Begins a mailing whose bundles have from `min` to `max` copies, and whose sacks have from
 // `sack_min` to `sack_max` copies.
 export fn Sacker.new(min: Int, max: Int, sack_min: Int, sack_max: Int) -> Sacker
     fails BadLimits | BadSackLimits {
+  claim succeeds == (1 <= min <= max and sack_min >= 1 and sack_max >= sack_min + max - 1)
+  claim if succeeds {
+    result.limits().min == sack_min and result.limits().max == sack_max
+  }
+
   bundler = Bundler.new(min, max)
 
   // With this much room, a sack that can't take another bundle already has the minimum.
@@ -308,6 +319,11 @@ export fn Sacker.new(min: Int, max: Int, sack_min: Int, sack_max: Int) -> Sacker
 
 // Adds the next label as `Bundler.push` does, and also returns the sacks that this closes.
 export fn Sacker.push(edit self, label: Label) -> Batch fails OutOfOrder {
+  claim if fails { identical(self, old self) }
+  claim if succeeds {
+    @limits() == old @limits() and are_filled(@limits(), result.sacks)
+  }
+
   bundles = @bundler.push(label)
   for bundle in bundles { @rack.add(bundle.slip) }
   @rack.move_to(@bundler.route_pool.destination)
@@ -317,6 +333,8 @@ export fn Sacker.push(edit self, label: Label) -> Batch fails OutOfOrder {
 // Ends the mailing, and returns the rest of its bundles and sacks, with its totals. This frees the
 // sacker.
 export fn Sacker.finish(take self) -> Finished {
+  claim end_filled(old @limits(), result.rest.sacks)
+
   bundles = (take @bundler).finish()
   for bundle in bundles { @rack.add(bundle.slip) }
   @rack.finish()

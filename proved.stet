@@ -1,11 +1,13 @@
 // States the rules of NOTES.md for a whole mailing. This file is only here for its proofs.
 
-import ./bundler { Bundler }
+import ./bundler { Batch, Bundler, Finished, Sacker }
 import ./src/postal {
-  Bundle, Destination, Label, Route, Town, copies_inside, copies_to, have_true_slips, is_pooled,
-  labels_in,
+  Bundle, Destination, Label, Route, Sack, Town, copies_inside, copies_to, have_true_slips,
+  is_pooled, labels_in,
 }
+import ./src/sacking { are_filled }
 import ./src/sizing { Limits, ending_later_loses_nothing, steps_add_up }
+import ./src/totals { Totals }
 import ./src/tying { are_within }
 
 // Makes the calls that a mailroom does, and returns every bundle in printing order.
@@ -179,6 +181,44 @@ pub fn mail_so_far(fewest: Int, most: Int, labels: [Label]) -> List<Bundle> {
   var mailing = Bundler.new(fewest, most)
   push_all(edit mailing, labels)
 }
+
+// Makes the calls of a mailroom that sacks its bundles, and returns all that they give, in order.
+pub fn mail_in_sacks(
+  fewest: Int,
+  most: Int,
+  sack_min: Int,
+  sack_max: Int,
+  labels: [Label],
+) -> Mailed {
+  // No sack exceeds the sack maximum, and none is empty.
+  claim if succeeds {
+    every sack in result.sacks { 1 <= sack.tag.copies <= sack_max }
+  }
+
+  // Only the final sack may fall below the sack minimum, and then it's a mixed one with no region.
+  claim if succeeds {
+    every at, sack in result.sacks {
+      sack.tag.copies >= sack_min
+        or (at == result.sacks.size - 1 and sack.tag.destination is :mixed(none))
+    }
+  }
+
+  var mailing = Sacker.new(fewest, most, sack_min, sack_max)
+  var bundles = List<Bundle>(), sacks = List<Sack>()
+  for label in labels {
+    invariant mailing.limits().min == sack_min and mailing.limits().max == sack_max
+    invariant are_filled(mailing.limits(), sacks)
+
+    batch = mailing.push(label)
+    bundles.append(batch.bundles)
+    sacks.append(batch.sacks)
+  }
+
+  Finished { rest, totals } = mailing.finish()
+  Mailed { bundles: bundles + rest.bundles, sacks: sacks + rest.sacks, totals }
+}
+
+pub data Mailed { bundles: List<Bundle>, sacks: List<Sack>, totals: Totals }
 
 fn push_all(edit mailing: Bundler, labels: [Label]) -> List<Bundle> {
   proved require mailing.latest().is_blank()

@@ -48,6 +48,8 @@ pub proof fn destinations_nest(one: Destination, other: Destination, route: Rout
 
 // What `covers` is for claims, this is for code.
 pub fn Destination.includes(self, other: Destination) -> Bool {
+  claim result == @covers(other)
+
   match self {
     :town(town) if other is :route(route) => town.region == route.region and town.code == route.town
     :mixed(some(region)) if other is :route(route) => region == route.region
@@ -59,6 +61,11 @@ pub fn Destination.includes(self, other: Destination) -> Bool {
 
 // A route's town, a town's region, or else the whole mailing.
 pub fn Destination.wider(self) -> Destination {
+  // It skips no place on the way out.
+  claim self is :mixed(none) or every place: Destination {
+    place.covers(result) == (place.covers(self) and place != self)
+  }
+
   match self {
     :route(route) => :town(Town { region: route.region, code: route.town })
     :town(town) => :mixed(town.region)
