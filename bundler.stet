@@ -1,8 +1,8 @@
 // Groups a sorted stream of subscriber labels into route, town and mixed bundles, and sacks them.
 
 import ./src/postal {
-  Bundle, Destination, Label, Route, Sack, Town, copies_inside, copies_to, has_route,
-  have_true_slips, is_pooled, labels_in,
+  Bundle, Destination, Label, Route, Sack, Slip, Town, copies_inside, copies_to, has_route,
+  have_true_slips, is_pooled, labels_in, have_true_tags, slips_of, times_sacked,
 }
 import ./src/sacking { Rack, are_filled, end_filled, fits }
 import ./src/sizing { Limits, ending_loses_nothing }
@@ -292,11 +292,19 @@ pub data Finished { rest: Batch, totals: Totals }
 // One mailing whose bundles are sacked too.
 pub unique type Sacker { bundler: Bundler, rack: Rack }
   claim fits(@rack.limits, @bundler.limits().max)
+  claim @rack.slips.size == @bundler.bundles_returned()
+  claim every number: Int {
+    @rack.times_held(number) == Int(1 <= number <= @rack.slips.size)
+  }
 
   // Each sack is returned by the call that closes it.
   claim @rack.closed.size == 0
 
 pub spec fn Sacker.limits(self) -> Limits { @rack.limits }
+
+// The slips and the sacks that the mailing has returned so far.
+pub spec fn Sacker.slips(self) -> [Slip] { @rack.slips }
+pub spec fn Sacker.sacks(self) -> [Sack] { @rack.sacks() }
 
 // Begins a mailing whose bundles have from `min` to `max` copies, and whose sacks have from
 // `sack_min` to `sack_max` copies.
@@ -324,8 +332,12 @@ export fn Sacker.push(edit self, label: Label) -> Batch fails OutOfOrder {
     @limits() == old @limits() and are_filled(@limits(), result.sacks)
   }
 
+  claim if succeeds { have_true_slips(result.bundles, old @slips().size) }
+  claim if succeeds { @slips() == old @slips() + slips_of(result.bundles) }
+  claim if succeeds { @sacks() == old @sacks() + result.sacks }
+
   bundles = @bundler.push(label)
-  for bundle in bundles { @rack.add(bundle.slip) }
+  @rack.add_all(bundles)
   @rack.move_to(@bundler.route_pool.destination)
   Batch { bundles, sacks: @rack.collect() }
 }
@@ -333,10 +345,15 @@ export fn Sacker.push(edit self, label: Label) -> Batch fails OutOfOrder {
 // Ends the mailing, and returns the rest of its bundles and sacks, with its totals. This frees the
 // sacker.
 export fn Sacker.finish(take self) -> Finished {
+  spec slips = old @slips() + slips_of(result.rest.bundles)
+  spec sacks = old @sacks() + result.rest.sacks
+
   claim end_filled(old @limits(), result.rest.sacks)
+  claim every number in 1..=slips.size { times_sacked(number, sacks) == 1 }
+  claim have_true_tags(sacks, slips) and result.totals.agree_with(slips, sacks)
 
   bundles = (take @bundler).finish()
-  for bundle in bundles { @rack.add(bundle.slip) }
+  @rack.add_all(bundles)
   @rack.finish()
   Finished { rest: Batch { bundles, sacks: @rack.collect() }, totals: @rack.totals }
 }

@@ -3,7 +3,7 @@
 import ./bundler { Batch, Bundler, Finished, Sacker }
 import ./src/postal {
   Bundle, Destination, Label, Route, Sack, Town, copies_inside, copies_to, have_true_slips,
-  is_pooled, labels_in,
+  is_pooled, labels_in, have_true_tags, slips_of, times_sacked,
 }
 import ./src/sacking { are_filled }
 import ./src/sizing { Limits, ending_later_loses_nothing, steps_add_up }
@@ -190,6 +190,21 @@ pub fn mail_in_sacks(
   sack_max: Int,
   labels: [Label],
 ) -> Mailed {
+  // Every bundle lands in exactly one sack.
+  claim if succeeds {
+    every bundle in result.bundles { times_sacked(bundle.slip.number, result.sacks) == 1 }
+  }
+
+  // A tag never sends a bundle to the wrong place, or miscounts its sack.
+  claim if succeeds {
+    have_true_slips(result.bundles, 0) and have_true_tags(result.sacks, slips_of(result.bundles))
+  }
+
+  // The totals agree with the slips and tags.
+  claim if succeeds {
+    result.totals.agree_with(slips_of(result.bundles), result.sacks)
+  }
+
   // No sack exceeds the sack maximum, and none is empty.
   claim if succeeds {
     every sack in result.sacks { 1 <= sack.tag.copies <= sack_max }
@@ -208,6 +223,8 @@ pub fn mail_in_sacks(
   for label in labels {
     invariant mailing.limits().min == sack_min and mailing.limits().max == sack_max
     invariant are_filled(mailing.limits(), sacks)
+    invariant mailing.slips() == slips_of(bundles) and mailing.sacks() == sacks
+    invariant have_true_slips(bundles, 0)
 
     batch = mailing.push(label)
     bundles.append(batch.bundles)

@@ -163,6 +163,36 @@ pub data Tag { number: Int, destination: Destination, bundles: Int, copies: Int 
 // A closed sack, with its bundles' numbers in ascending order.
 pub data Sack { tag: Tag, bundle_numbers: List<Int> }
 
+pub spec fn slips_of(bundles: [Bundle]) -> [Slip] { bundles.map(bundle => bundle.slip) }
+
+pub spec fn times_sacked(number: Int, sacks: [Sack]) -> Int {
+  sacks.sum(sack => sack.bundle_numbers.count(each => each == number))
+}
+
+// Whether these are numbers of the mailing's `slips`, in ascending order, and all inside `place`.
+pub spec fn belong_in(place: Destination, numbers: [Int], slips: [Slip]) -> Bool {
+  every at, number in numbers {
+    1 <= number <= slips.size
+      and place.covers(slips[number - 1].destination)
+      and (at == 0 or numbers[at - 1] < number)
+  }
+}
+
+pub spec fn copies_on(numbers: [Int], slips: [Slip]) -> Int {
+  numbers.sum(number => if 1 <= number <= slips.size { slips[number - 1].copies } else { 0 })
+}
+
+pub spec fn Sack.has_true_tag(self, slips: [Slip]) -> Bool {
+  belong_in(@tag.destination, @bundle_numbers, slips)
+    and @tag.bundles == @bundle_numbers.size
+    and @tag.copies == copies_on(@bundle_numbers, slips)
+}
+
+// Whether each tag tells the truth, given the mailing's sacks and slips from the first.
+pub spec fn have_true_tags(sacks: [Sack], slips: [Slip]) -> Bool {
+  every at, sack in sacks { sack.tag.number == at + 1 and sack.has_true_tag(slips) }
+}
+
 // Words the tag as one line, such as "Sack 2: TOWN NH/03301, 3 bundles, 41 copies".
 export fn Tag.line(self) -> List<u8> {
   var line = "Sack {@number}: ".into_bytes()

@@ -1,6 +1,9 @@
 // Fills sacks with bundles, going by their slips alone.
 
-import ./postal { Destination, Sack, Slip, Tag }
+import ./postal {
+  Bundle, Destination, Sack, Slip, Tag, belong_in, copies_on, have_true_slips, have_true_tags,
+  slips_of, times_sacked,
+}
 import ./sizing { Limits }
 import ./totals { Totals }
 
@@ -17,7 +20,16 @@ pub type Rack {
   open: List<OpenSack> = [],
   pub readonly closed: List<Sack> = [],
   pub readonly totals: Totals = Totals {},
+
+  // These two are only for proofs, and take no memory.
+  pub readonly slips: ProofOnly<List<Slip>> = proof_only([]),
+  collected: ProofOnly<List<Sack>> = proof_only([]),
 }
+  claim have_true_tags(@sacks(), @slips)
+  claim @totals.agree_with(@slips, @sacks())
+  claim @totals.route.sacks + @totals.town.sacks + @totals.mixed.sacks == @sacks().size
+  claim every sack in @open { sack.is_true_to(@slips) }
+  claim every at in 1..@open.size { @open[at - 1].newest() < @open[at].oldest() }
   claim every method { @limits == old @limits }
   claim every sack in @open { sack.is_within(@limits) }
   claim every at in 1..@open.size {
@@ -30,6 +42,46 @@ pub spec fn fits(limits: Limits, copies: Int) -> Bool { 1 <= copies <= limits.ma
 
 spec fn OpenSack.is_within(self, limits: Limits) -> Bool {
   1 <= @copies <= limits.max and every entry in @entries { fits(limits, entry.copies) }
+}
+
+spec fn OpenSack.oldest(self) -> Int {
+  if @entries.size == 0 { 0 } else { @entries[0].number }
+}
+
+spec fn OpenSack.newest(self) -> Int {
+  if @entries.size == 0 { 0 } else { @entries[@entries.size - 1].number }
+}
+
+spec fn Entry.is_true_to(self, place: Destination, slips: [Slip]) -> Bool {
+  1 <= @number <= slips.size
+    and slips[@number - 1].copies == @copies
+    and place.covers(slips[@number - 1].destination)
+}
+
+spec fn OpenSack.is_true_to(self, slips: [Slip]) -> Bool {
+  @entries.size > 0
+    and @copies == @entries.sum(entry => entry.copies)
+    and every at, entry in @entries {
+      entry.is_true_to(@destination, slips) and (at == 0 or @entries[at - 1].number < entry.number)
+    }
+}
+
+// Every sack that has been closed, from the first.
+pub spec fn Rack.sacks(self) -> [Sack] { @collected + @closed }
+
+// How many times the bundle is in a sack, whether open or closed.
+pub spec fn Rack.times_held(self, number: Int) -> Int {
+  times_sacked(number, @sacks())
+    + @open.sum(sack => sack.entries.count(entry => entry.number == number))
+}
+
+pub spec fn Rack.holds_same_as(self, before: Rack) -> Bool {
+  @slips == before.slips and every number: Int { @times_held(number) == before.times_held(number) }
+}
+
+// Whether the bundle is newer than all that are in open sacks.
+spec fn Rack.is_before(self, number: Int) -> Bool {
+  @open.size == 0 or @open[@open.size - 1].newest() < number
 }
 
 pub spec fn are_filled(limits: Limits, sacks: [Sack]) -> Bool {
@@ -51,20 +103,46 @@ spec fn Rack.is_at(self, place: Destination) -> Bool {
 
 pub fn Rack.new(limits: Limits) -> Rack { Rack { limits } }
 
-// Sacks the next bundle in printing order. A pool only gives a bundle just as the places inside it
+// Sacks the next bundles in printing order. A pool only gives a bundle just as the places inside it
 // end, so following the slips gives each place its turn, the narrowest first.
-pub fn Rack.add(edit self, slip: Slip) {
-  proved require fits(@limits, slip.copies)
+pub fn Rack.add_all(edit self, bundles: [Bundle]) {
+  proved require have_true_slips(bundles, @slips.size)
+  proved require every bundle in bundles { fits(@limits, bundle.slip.copies) }
+  claim @slips == old @slips + slips_of(bundles)
+  claim every number: Int {
+    @times_held(number) == old @times_held(number) + Int(old @slips.size < number <= @slips.size)
+  }
+
+  claim if are_filled(@limits, old @closed) { are_filled(@limits, @closed) }
+
+  for at, bundle in bundles {
+    invariant @slips == old @slips + slips_of(bundles[..at])
+    invariant every number: Int {
+      @times_held(number) == old @times_held(number) + Int(old @slips.size < number <= @slips.size)
+    }
+
+    @add(bundle.slip)
+  }
+}
+
+fn Rack.add(edit self, slip: Slip) {
+  proved require fits(@limits, slip.copies) and slip.number == @slips.size + 1
+  claim @slips == old @slips + [slip]
+  claim every number: Int {
+    @times_held(number) == old @times_held(number) + Int(number == slip.number)
+  }
+
   claim if are_filled(@limits, old @closed) { are_filled(@limits, @closed) }
 
   @move_to(slip.destination)
-  @put(slip.destination, Entry { number: slip.number, copies: slip.copies })
   @totals.add_bundle(slip)
+  @slips = proof_only(@slips + [slip])
+  @put(slip.destination, Entry { number: slip.number, copies: slip.copies })
 }
 
 // Ends each place that doesn't include `next`. Its sack is closed, or emptied into a wider one.
 pub fn Rack.move_to(edit self, next: Destination) {
-  claim @is_at(next)
+  claim @is_at(next) and @holds_same_as(old self)
   claim if are_filled(@limits, old @closed) { are_filled(@limits, @closed) }
 
   while @open.last() is some(narrowest) and not narrowest.destination.includes(next) {
@@ -74,7 +152,7 @@ pub fn Rack.move_to(edit self, next: Destination) {
 
 // Ends every place, and closes the whole mailing's sack even if it's short.
 pub fn Rack.finish(edit self) {
-  claim @open.size == 0
+  claim @open.size == 0 and @holds_same_as(old self)
   claim if are_filled(@limits, old @closed) { end_filled(@limits, @closed) }
 
   @move_to(:mixed(none))
@@ -82,11 +160,19 @@ pub fn Rack.finish(edit self) {
 }
 
 // Removes the closed sacks, and returns them in the order that they closed.
-pub fn Rack.collect(edit self) -> List<Sack> { @closed.take() }
+pub fn Rack.collect(edit self) -> List<Sack> {
+  @collected = proof_only(@collected + @closed)
+  @closed.take()
+}
 
 fn Rack.put(edit self, destination: Destination, entry: Entry) {
   proved require @is_at(destination) and fits(@limits, entry.copies)
-  claim @is_at(destination)
+  proved require entry.is_true_to(destination, @slips) and @is_before(entry.number)
+  claim @is_at(destination) and @is_before(entry.number + 1) and @slips == old @slips
+  claim every number: Int {
+    @times_held(number) == old @times_held(number) + Int(number == entry.number)
+  }
+
   claim if are_filled(@limits, old @closed) { are_filled(@limits, @closed) }
 
   if edit @open.last() is some(sack) and sack.destination == destination {
@@ -104,14 +190,26 @@ fn Rack.put(edit self, destination: Destination, entry: Entry) {
 
 fn Rack.pass_on_narrowest(edit self) {
   proved require not @is_at(:mixed(none))
+  claim @holds_same_as(old self)
   claim if are_filled(@limits, old @closed) { are_filled(@limits, @closed) }
 
   sack = @open.remove(@open.size - 1)
   wider = sack.destination.wider()
-  for entry in sack.entries { @put(wider, entry) }
+  for at, entry in sack.entries {
+    invariant @is_at(wider) and @slips == old @slips
+    invariant at == sack.entries.size or @is_before(sack.entries[at].number)
+    invariant every number: Int {
+      @times_held(number) + sack.entries[at..].count(each => each.number == number)
+        == old @times_held(number)
+    }
+
+    @put(wider, entry)
+  }
 }
 
 fn Rack.close_narrowest(edit self) {
+  claim @holds_same_as(old self)
+
   OpenSack { destination, entries, copies } = @open.remove(@open.size - 1)
   tag = Tag { number: @totals.sacks() + 1, destination, bundles: entries.size, copies }
   @totals.add_sack(tag)
