@@ -6,7 +6,7 @@ import ./src/postal {
 }
 import ./src/sacking { Rack, are_filled, end_filled, fits }
 import ./src/sizing { Limits, ending_loses_nothing }
-import ./src/totals { Totals }
+import ./src/totals { Totals, too_many_copies }
 import ./src/tying { Bench, Pool, are_within, end_within, out_of_bundle_numbers }
 
 // The minimum is below 1, or above the maximum.
@@ -290,7 +290,7 @@ pub data Batch { bundles: List<Bundle>, sacks: List<Sack> }
 pub data Finished { rest: Batch, totals: Totals }
 
 // One mailing whose bundles are sacked too.
-pub unique type Sacker { bundler: Bundler, rack: Rack }
+pub unique type Sacker { pub readonly bundler: Bundler, rack: Rack }
   claim fits(@rack.limits, @bundler.limits().max)
   claim @rack.slips.size == @bundler.bundles_returned()
   claim every number: Int {
@@ -310,6 +310,8 @@ pub spec fn Sacker.sacks(self) -> [Sack] { @rack.sacks() }
 // `sack_min` to `sack_max` copies.
 export fn Sacker.new(min: Int, max: Int, sack_min: Int, sack_max: Int) -> Sacker
     fails BadLimits | BadSackLimits {
+  claim never panics
+  claim terminates
   claim succeeds == (1 <= min <= max and sack_min >= 1 and sack_max >= sack_min + max - 1)
   claim if succeeds {
     result.limits().min == sack_min and result.limits().max == sack_max
@@ -327,6 +329,9 @@ export fn Sacker.new(min: Int, max: Int, sack_min: Int, sack_max: Int) -> Sacker
 
 // Adds the next label as `Bundler.push` does, and also returns the sacks that this closes.
 export fn Sacker.push(edit self, label: Label) -> Batch fails OutOfOrder {
+  claim never panics except [out_of_bundle_numbers, too_many_copies]
+  claim terminates
+  claim fails == (label.route < old @bundler.latest())
   claim if fails { identical(self, old self) }
   claim if succeeds {
     @limits() == old @limits() and are_filled(@limits(), result.sacks)
@@ -348,6 +353,8 @@ export fn Sacker.finish(take self) -> Finished {
   spec slips = old @slips() + slips_of(result.rest.bundles)
   spec sacks = old @sacks() + result.rest.sacks
 
+  claim never panics except [out_of_bundle_numbers, too_many_copies]
+  claim terminates
   claim end_filled(old @limits(), result.rest.sacks)
   claim every number in 1..=slips.size { times_sacked(number, sacks) == 1 }
   claim have_true_tags(sacks, slips) and result.totals.agree_with(slips, sacks)

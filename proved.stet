@@ -190,6 +190,13 @@ pub fn mail_in_sacks(
   sack_max: Int,
   labels: [Label],
 ) -> Mailed {
+  // A mailing is refused only for bad limits, or for labels that are out of order.
+  claim succeeds
+    == (1 <= fewest <= most
+      and sack_min >= 1
+      and sack_max >= sack_min + most - 1
+      and is_in_postal_order(labels))
+
   // Every bundle lands in exactly one sack.
   claim if succeeds {
     every bundle in result.bundles { times_sacked(bundle.slip.number, result.sacks) == 1 }
@@ -220,7 +227,14 @@ pub fn mail_in_sacks(
 
   var mailing = Sacker.new(fewest, most, sack_min, sack_max)
   var bundles = List<Bundle>(), sacks = List<Sack>()
-  for label in labels {
+  for at, label in labels {
+    invariant is_in_postal_order(labels[..at])
+    invariant if at == 0 {
+      mailing.bundler.latest().is_blank()
+    } else {
+      mailing.bundler.latest() == labels[at - 1].route
+    }
+
     invariant mailing.limits().min == sack_min and mailing.limits().max == sack_max
     invariant are_filled(mailing.limits(), sacks)
     invariant mailing.slips() == slips_of(bundles) and mailing.sacks() == sacks

@@ -193,8 +193,22 @@ pub spec fn have_true_tags(sacks: [Sack], slips: [Slip]) -> Bool {
   every at, sack in sacks { sack.tag.number == at + 1 and sack.has_true_tag(slips) }
 }
 
+pub spec fn count_wording(count: Int, one: [u8], many: [u8]) -> [u8] {
+  decimal_with_commas(count) + " " + if count == 1 { one } else { many }
+}
+
 // Words the tag as one line, such as "Sack 2: TOWN NH/03301, 3 bundles, 41 copies".
 export fn Tag.line(self) -> List<u8> {
+  spec counts =
+    count_wording(@bundles, "bundle", "bundles") + ", " + count_wording(@copies, "copy", "copies")
+
+  claim never panics
+  claim terminates
+  claim result == "Sack " + signed_decimal(@number) + ": " + @destination.wording() + ", " + counts
+
+  // Nothing in the line can split the tag, or act as a command to the printer.
+  claim has_no_control_byte(result)
+
   var line = "Sack {@number}: ".into_bytes()
   add_wording(edit line, @destination)
   line.extend(", {@bundles.with_noun("bundle")}, {@copies.with_noun("copy", "copies")}")

@@ -25,6 +25,7 @@ pub type Rack {
   pub readonly slips: ProofOnly<List<Slip>> = proof_only([]),
   collected: ProofOnly<List<Sack>> = proof_only([]),
 }
+  claim @most_sacks() <= @slips.size <= 1 << 56
   claim have_true_tags(@sacks(), @slips)
   claim @totals.agree_with(@slips, @sacks())
   claim @totals.route.sacks + @totals.town.sacks + @totals.mixed.sacks == @sacks().size
@@ -69,6 +70,9 @@ spec fn OpenSack.is_true_to(self, slips: [Slip]) -> Bool {
 // Every sack that has been closed, from the first.
 pub spec fn Rack.sacks(self) -> [Sack] { @collected + @closed }
 
+// How many sacks there would be if each bundle in an open one got its own.
+spec fn Rack.most_sacks(self) -> Int { @sacks().size + @open.sum(sack => sack.entries.size) }
+
 // How many times the bundle is in a sack, whether open or closed.
 pub spec fn Rack.times_held(self, number: Int) -> Int {
   times_sacked(number, @sacks())
@@ -101,12 +105,23 @@ spec fn Rack.is_at(self, place: Destination) -> Bool {
   @open.size == 0 or @open[@open.size - 1].destination.covers(place)
 }
 
+// How many places, from the whole mailing down, include the narrowest open sack.
+spec fn Rack.depth(self) -> Int {
+  if @open.size == 0 { return 0 }
+  match @open[@open.size - 1].destination {
+    :mixed(none) => 1
+    :mixed(some(_)) => 2
+    :town(_) => 3
+    :route(_) => 4
+  }
+}
+
 pub fn Rack.new(limits: Limits) -> Rack { Rack { limits } }
 
 // Sacks the next bundles in printing order. A pool only gives a bundle just as the places inside it
 // end, so following the slips gives each place its turn, the narrowest first.
 pub fn Rack.add_all(edit self, bundles: [Bundle]) {
-  proved require have_true_slips(bundles, @slips.size)
+  proved require have_true_slips(bundles, @slips.size) and @slips.size + bundles.size <= 1 << 56
   proved require every bundle in bundles { fits(@limits, bundle.slip.copies) }
   claim @slips == old @slips + slips_of(bundles)
   claim every number: Int {
@@ -127,6 +142,7 @@ pub fn Rack.add_all(edit self, bundles: [Bundle]) {
 
 fn Rack.add(edit self, slip: Slip) {
   proved require fits(@limits, slip.copies) and slip.number == @slips.size + 1
+  proved require slip.number <= 1 << 56
   claim @slips == old @slips + [slip]
   claim every number: Int {
     @times_held(number) == old @times_held(number) + Int(number == slip.number)
@@ -146,6 +162,8 @@ pub fn Rack.move_to(edit self, next: Destination) {
   claim if are_filled(@limits, old @closed) { are_filled(@limits, @closed) }
 
   while @open.last() is some(narrowest) and not narrowest.destination.includes(next) {
+    decreases @depth()
+
     if narrowest.copies >= @limits.min { @close_narrowest() } else { @pass_on_narrowest() }
   }
 }
@@ -168,6 +186,8 @@ pub fn Rack.collect(edit self) -> List<Sack> {
 fn Rack.put(edit self, destination: Destination, entry: Entry) {
   proved require @is_at(destination) and fits(@limits, entry.copies)
   proved require entry.is_true_to(destination, @slips) and @is_before(entry.number)
+  proved require @most_sacks() < @slips.size
+  claim @most_sacks() <= old @most_sacks() + 1
   claim @is_at(destination) and @is_before(entry.number + 1) and @slips == old @slips
   claim every number: Int {
     @times_held(number) == old @times_held(number) + Int(number == entry.number)
@@ -190,12 +210,14 @@ fn Rack.put(edit self, destination: Destination, entry: Entry) {
 
 fn Rack.pass_on_narrowest(edit self) {
   proved require not @is_at(:mixed(none))
+  claim @depth() < old @depth()
   claim @holds_same_as(old self)
   claim if are_filled(@limits, old @closed) { are_filled(@limits, @closed) }
 
   sack = @open.remove(@open.size - 1)
   wider = sack.destination.wider()
   for at, entry in sack.entries {
+    invariant @most_sacks() + sack.entries.size - at <= @slips.size
     invariant @is_at(wider) and @slips == old @slips
     invariant at == sack.entries.size or @is_before(sack.entries[at].number)
     invariant every number: Int {
@@ -208,6 +230,8 @@ fn Rack.pass_on_narrowest(edit self) {
 }
 
 fn Rack.close_narrowest(edit self) {
+  proved require @open.size > 0
+  claim never panics
   claim @holds_same_as(old self)
 
   OpenSack { destination, entries, copies } = @open.remove(@open.size - 1)

@@ -1,6 +1,6 @@
 // Adds up a mailing for the post office's statement.
 
-import ./postal { Destination, Sack, Slip, Tag }
+import ./postal { Destination, Sack, Slip, Tag, count_wording }
 
 pub data Tally { copies: Int = 0, bundles: Int = 0, sacks: Int = 0 }
 
@@ -32,6 +32,15 @@ spec fn Tally.agrees_with(self, kind: Kind, slips: [Slip], sacks: [Sack]) -> Boo
 
 // Words the tally, as in "7 copies, 2 bundles, 1 sack".
 export fn Tally.line(self) -> List<u8> {
+  claim never panics
+  claim terminates
+  claim result
+    == count_wording(@copies, "copy", "copies")
+      + ", "
+      + count_wording(@bundles, "bundle", "bundles")
+      + ", "
+      + count_wording(@sacks, "sack", "sacks")
+
   copies = @copies.with_noun("copy", "copies")
   "{copies}, {@bundles.with_noun("bundle")}, {@sacks.with_noun("sack")}".into_bytes()
 }
@@ -40,9 +49,12 @@ pub fn Totals.sacks(self) -> Int { @route.sacks + @town.sacks + @mixed.sacks }
 
 pub fn Totals.add_bundle(edit self, slip: Slip) {
   edit tally = @tally_for(slip.destination)
-  tally.copies += slip.copies
+  tally.copies = tally.copies.checked_add(slip.copies) else too_many_copies()
   tally.bundles += 1
 }
+
+// This takes 2^63 copies in one mailing.
+pub fn too_many_copies() -> never { panic("the mailing has too many copies to total") }
 
 pub fn Totals.add_sack(edit self, tag: Tag) { @tally_for(tag.destination).sacks += 1 }
 

@@ -203,7 +203,7 @@ pub fn Bench.collect(edit self) -> List<Bundle> {
   @stack.take()
 }
 
-// This takes more than 2^56 bundles in one mailing, and is the only panic that the claims allow.
+// This takes more than 2^56 bundles in one mailing, and is the only panic that a Bundler allows.
 pub fn out_of_bundle_numbers() -> never { panic("the mailing has too many bundles to number") }
 
 fn Bench.tie(edit self, edit pool: Pool, copies: Int) {
