@@ -317,6 +317,12 @@ export fn Sacker.new(min: Int, max: Int, sack_min: Int, sack_max: Int) -> Sacker
     result.limits().min == sack_min and result.limits().max == sack_max
   }
 
+  claim if succeeds {
+    result.bundler.limits().min == min
+      and result.bundler.limits().max == max
+      and result.bundler.held().size == 0
+  }
+
   bundler = Bundler.new(min, max)
 
   // With this much room, a sack that can't take another bundle already has the minimum.
@@ -341,6 +347,10 @@ export fn Sacker.push(edit self, label: Label) -> Batch fails OutOfOrder {
   claim if succeeds { @slips() == old @slips() + slips_of(result.bundles) }
   claim if succeeds { @sacks() == old @sacks() + result.sacks }
 
+  // The bundles are just those of one plain push.
+  claim Bundler.push.calls.size == 1
+  claim if succeeds { Bundler.push(label: label) returned result.bundles }
+
   bundles = @bundler.push(label)
   @rack.add_all(bundles)
   @rack.move_to(@bundler.route_pool.destination)
@@ -358,6 +368,9 @@ export fn Sacker.finish(take self) -> Finished {
   claim end_filled(old @limits(), result.rest.sacks)
   claim every number in 1..=slips.size { times_sacked(number, sacks) == 1 }
   claim have_true_tags(sacks, slips) and result.totals.agree_with(slips, sacks)
+
+  // The bundles are just those of a plain finish.
+  claim Bundler.finish returned result.rest.bundles
 
   bundles = (take @bundler).finish()
   @rack.add_all(bundles)
