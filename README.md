@@ -1,7 +1,8 @@
 # Newspaper Bundle Former
 
 A library for a mailroom program in C. Push it subscriber labels in postal order, and it returns
-bundles in printing order, each with a cover slip.
+bundles in printing order, each with a cover slip. It can also put them in tagged sacks, and total
+them for the post office.
 
 Each carrier route is tied in **route** bundles, with the last ones evened out so that none is
 short. What a route can't bundle is pooled into **town** bundles, and what a town can't into
@@ -30,6 +31,19 @@ That ties 14 labels in bundles of 3 to 5, and prints each slip above its subscri
       111  112  113
     Bundle 5: MIXED, 1 copy
       114
+
+`out/mailroom 3 5 6 10` also fills sacks of 6 to 10 copies. After each call's bundles it prints that
+call's sacks, each tag above its bundles' numbers. It ends like this:
+
+    Sack 2: MIXED NH, 2 bundles, 6 copies
+      3  4
+    Bundle 5: MIXED, 1 copy
+      114
+    Sack 3: MIXED, 1 bundle, 1 copy
+      5
+    Total ROUTE: 7 copies, 2 bundles, 1 sack
+    Total TOWN: 3 copies, 1 bundle, 0 sacks
+    Total MIXED: 4 copies, 2 bundles, 2 sacks
 
 ## Calling it from C
 
@@ -61,6 +75,22 @@ Include bundler.h, and start from [hosts/c/mailroom.c](hosts/c/mailroom.c).
 - A code or a line that the library returns has a size, and no zero byte after it.
 - Use a bundler from one thread at a time.
 
+### With sacks
+
+Use a `bundler_Sacker` in place of the bundler. It gives the same bundles, and the points above hold
+for it too. Each bundle goes in a sack for its slip's destination. If a route, a town or a region
+ends with too few copies in its sack, those bundles pass to the next wider place's.
+
+| Call | What it does | Free its result with |
+|-|-|-|
+| `bundler_Sacker_new(min, max, sack_min, sack_max)` | Begins a mailing. All four limits are in copies. Fails with `BadLimits` as above, or else with `BadSackLimits` unless sack_min >= 1 and sack_max >= sack_min + max - 1. | `bundler_Sacker_finish`, or `bundler_drop_Sacker` to abandon the mailing |
+| `bundler_Sacker_push(&sacker, &label)` | Returns a batch: the `bundles` that are ready, and the `sacks` that this call closed. Each sack has a `tag`, and its `bundle_numbers`. Fails if the label is out of order. | `bundler_drop_Batch`, or `bundler_drop_OutOfOrder` |
+| `bundler_Sacker_finish((bundler_SackerTaken){&sacker})` | Returns the last batch as `rest`, and `totals` with a tally for each of `route`, `town` and `mixed`. Frees the sacker. | `bundler_drop_Finished` |
+| `bundler_Tag_line(&tag)` | Words a tag as above, with its codes escaped as on a slip. | `bundler_drop_U8List` |
+| `bundler_Tally_line(&tally)` | Words a tally's three numbers, as in `7 copies, 2 bundles, 1 sack`. | `bundler_drop_U8List` |
+
+Sacking keeps a number and a count for each bundle in an open sack, and only totals for the rest.
+
 ## What's proved, and what's tested
 
 [proved.stet](proved.stet) proves these for a whole mailing, with any limits, any labels and codes
@@ -86,20 +116,40 @@ It's also proved that a refused label changes nothing, and that `Slip_line` alwa
 slip's fields worded and escaped as above. Its line never holds a byte below 0x20, or 0x7F, and
 slips for different destinations never have the same line, whatever their numbers and counts.
 
+These are proved for every sacked mailing:
+
+- It's refused exactly when the bundle or sack limits are bad, or the labels are out of order. A
+  refused label changes nothing.
+- Every bundle lands in exactly one sack.
+- Tags are numbered from 1. Each has its sack's counts of bundles and copies, and a destination that
+  includes every bundle's. A sack lists its bundles in ascending order.
+- No sack exceeds the sack maximum, and none is empty. Only the final sack may fall below the sack
+  minimum, and then it's a mixed one with no region.
+- The totals agree with the slips and tags.
+- Each call returns the bundles that it got from the same call on a plain bundler.
+- Every call ends. None panics, except at two run-time checks: that bundle numbers stay within 2^56,
+  and that a total of copies stays below 2^63.
+- `Tag_line` and `Tally_line` always return, worded as above. A tag's line never holds a byte below
+  0x20, or 0x7F.
+
 The rest is only tested:
 
 - A slow model says what each call should return, with minimums up to 125. That checks the printing
   order, that bundles are as few and as even as NOTES.md says, that labels keep their order, and
   that those that are pooled are the last of their run.
+- A second slow model says which sack each bundle goes in, and which call closes it. Its tests also
+  run each mailing with sacks and without, and compare every call's bundles.
 - Examples, and every pair of bytes, cover how codes compare.
 - The C interface and the demo are tested under sanitizers. The interface's tests include mailings
   of a million labels, every code of up to two bytes, and calls that stop for a lack of memory. The
   demo's include every byte in each word of a line, and reads that fail partway through one.
+- That sacking keeps no labels and no returned sacks is tested on a million labels in a 64 KB heap.
 
 Where the proofs stop:
 
 - They begin inside the C interface. That it passes a code's bytes through unchanged is only tested,
   and pointers and sizes are taken on trust.
 - They don't limit time or memory. Close limits, such as 999 to 1000, can hold a whole route.
-- A whole mailing is a list, so it has at most 2^48 labels. Beyond that, each call is still proved
-  to end, and its only possible panic is a run-time check that bundle numbers stay within 2^56.
+- A whole mailing is a list, so it has at most 2^48 labels. Beyond that, each call on a bundler is
+  still proved to end, and its only possible panic is a run-time check that bundle numbers stay
+  within 2^56.
