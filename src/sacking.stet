@@ -25,14 +25,20 @@ pub type Rack {
   pub readonly slips: ProofOnly<List<Slip>> = proof_only([]),
   collected: ProofOnly<List<Sack>> = proof_only([]),
 }
-  claim @most_sacks() <= @slips.size <= 1 << 56
+  claim every method { @limits == old @limits }
+
+  // Every sack, open or closed, tells the truth about its bundles, and so do the totals.
   claim have_true_tags(@sacks(), @slips)
+  claim every sack in @open { sack.is_true_to(@slips) }
   claim @totals.agree_with(@slips, @sacks())
   claim @totals.route.sacks + @totals.town.sacks + @totals.mixed.sacks == @sacks().size
-  claim every sack in @open { sack.is_true_to(@slips) }
-  claim every at in 1..@open.size { @open[at - 1].newest() < @open[at].oldest() }
-  claim every method { @limits == old @limits }
+
+  // No sack is too full, and sack numbers can't run out before bundle numbers do.
   claim every sack in @open { sack.is_within(@limits) }
+  claim @most_sacks() <= @slips.size <= 1 << 56
+
+  // Each open sack has newer bundles than the one before it, and a narrower destination.
+  claim every at in 1..@open.size { @open[at - 1].newest() < @open[at].oldest() }
   claim every at in 1..@open.size {
     @open[at - 1].destination.covers(@open[at].destination)
       and @open[at - 1].destination != @open[at].destination
@@ -118,8 +124,8 @@ spec fn Rack.depth(self) -> Int {
 
 pub fn Rack.new(limits: Limits) -> Rack { Rack { limits } }
 
-// Sacks the next bundles in printing order. A pool only gives a bundle just as the places inside it
-// end, so following the slips gives each place its turn, the narrowest first.
+// Sacks the next bundles in printing order. A place's bundles only come in a call that ends the
+// places inside it, and after theirs. So following the slips gives each place its turn.
 pub fn Rack.add_all(edit self, bundles: [Bundle]) {
   proved require have_true_slips(bundles, @slips.size) and @slips.size + bundles.size <= 1 << 56
   proved require every bundle in bundles { fits(@limits, bundle.slip.copies) }
@@ -158,6 +164,7 @@ fn Rack.add(edit self, slip: Slip) {
 
 // Ends each place that doesn't include `next`. Its sack is closed, or emptied into a wider one.
 pub fn Rack.move_to(edit self, next: Destination) {
+  claim terminates
   claim @is_at(next) and @holds_same_as(old self)
   claim if are_filled(@limits, old @closed) { are_filled(@limits, @closed) }
 
@@ -232,6 +239,8 @@ fn Rack.pass_on_narrowest(edit self) {
 fn Rack.close_narrowest(edit self) {
   proved require @open.size > 0
   claim never panics
+  claim @open == (old @open)[..old @open.size - 1]
+  claim @depth() < old @depth()
   claim @holds_same_as(old self)
 
   OpenSack { destination, entries, copies } = @open.remove(@open.size - 1)
