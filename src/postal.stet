@@ -258,7 +258,11 @@ pub proof fn lines_tell_destinations_apart(one: Slip, other: Slip) {
     "Bundle " + signed_decimal(other.number),
     " " + b + ", " + count_b + " " + noun_b,
   )
+
+  // The noun follows the last space,
   cuts_agree(' ', " " + a + ", " + count_a, noun_a, " " + b + ", " + count_b, noun_b)
+
+  // and the count follows the one before that.
   cuts_agree(' ', " " + a + ",", count_a, " " + b + ",", count_b)
   wordings_differ(one.destination, other.destination)
 }
@@ -269,6 +273,7 @@ proof fn wordings_differ(one: Destination, other: Destination) {
 
   match (one, other) {
     (:route(a), :route(b)) => {
+      // The route's code follows the last slash.
       cuts_agree(
         '/',
         "ROUTE " + spelling(a.region) + "/" + spelling(a.town),
@@ -287,6 +292,7 @@ proof fn wordings_differ(one: Destination, other: Destination) {
       )
     }
     (:town(a), :town(b)) => {
+      // The town's code follows the only slash.
       cuts_agree(
         '/',
         "TOWN " + spelling(a.region),

@@ -136,14 +136,7 @@ pub fn Rack.add_all(edit self, bundles: [Bundle]) {
 
   claim if are_filled(@limits, old @closed) { are_filled(@limits, @closed) }
 
-  for at, bundle in bundles {
-    invariant @slips == old @slips + slips_of(bundles[..at])
-    invariant every number: Int {
-      @times_held(number) == old @times_held(number) + Int(old @slips.size < number <= @slips.size)
-    }
-
-    @add(bundle.slip)
-  }
+  for bundle in bundles { @add(bundle.slip) }
 }
 
 fn Rack.add(edit self, slip: Slip) {
