@@ -1,7 +1,12 @@
 # Notes
 
 ## Open questions
-None.
+- **May a truck take a sack that's below the sack minimum?** The truck ticket says that a truck
+  closes the open sacks. Rule 12 says that only the final sack may be short, and the ticket neither
+  names that rule nor has a case with a short sack. So rule 12 stands: a truck closes each open sack
+  that has the minimum, and a short one stays open and misses that truck. With bundles of 10 to 50
+  and sacks of 60 to 120, a truck after 60 labels for one route gets nothing, though a bundle of 50
+  is tied. If short sacks should go too, rule 12 needs an exception for trucks.
 
 ## Rules that must always hold
 1. Every label lands in exactly one bundle.
@@ -18,11 +23,12 @@ None.
    out-of-order refusal.
 10. A slip's line never holds a byte below 0x20, and two different destinations are never worded the
     same.
-11. Every bundle of a sacked mailing lands in exactly one sack, whose tag counts it rightly and names
-    a destination that includes the bundle's. The totals agree with the slips and tags.
+11. Every bundle of a sacked mailing lands in exactly one sack, however many trucks there are. That
+    sack's tag counts it rightly and names a destination that includes the bundle's. The totals
+    agree with the slips and tags, and count each sack once.
 12. No sack exceeds the sack maximum, and none is empty. Only the final sack may fall below the sack
     minimum, and then it's a mixed one with no region.
-13. Sacking never changes a bundle, its number, or the call that returns it.
+13. Neither sacking nor a truck ever changes a bundle, its number, or the call that returns it.
 
 ## Other rules
 - What the regions leave over is pooled across regions.
@@ -53,12 +59,17 @@ None.
   too, the refusal is for those.
 - The current route, town and region each have an open sack, and so does the whole mailing. A bundle
   goes whole into the one for its slip's destination. If it would take that sack over the maximum,
-  the sack is closed first. One that's exactly full stays open until then, or until its place ends.
+  the sack is closed first. One that's exactly full stays open until then, or until its place ends
+  or a truck leaves.
 - A place ends when a push leaves it, or at the finish. Its sack is closed if it has the minimum.
   Otherwise its bundles pass to the next wider place's sack, one at a time and oldest first. The
   whole mailing's last sack is closed even if it's short.
 - Within a call, the places take turns: route, town, region, mailing. Each takes the bundles passed
   to it, then its own new ones, and then ends, if it's ending. A bundle for the new route comes last.
+- A truck may leave at any time before the finish. It closes each open sack that has the minimum,
+  narrowest first. A short sack keeps its bundles, and doesn't hold back a wider one.
+- A truck ties no bundle and ends no place, so postal order goes on from the last label accepted. A
+  place whose sack has left begins another with its next bundle, and that one needs the minimum too.
 - A sack is returned by the call that closes it. Sacks are numbered from 1 as they close, and list
   their bundles' numbers in ascending order.
 - Sacking keeps no labels, and only totals for the sacks that it has returned. A refused label
@@ -69,3 +80,6 @@ None.
 - The demo prints totals only for a finished mailing, even an empty one. If it stops at a line, the
   sacks that were still open aren't printed.
 - The demo's usage line names the sack limits, unless it was given exactly two arguments.
+- With sack limits, the demo takes a line whose only word is `TRUCK`, in capitals, as a truck. It
+  prints that truck's sacks, and flushes its output, before it reads on. The line counts in the line
+  numbers of error messages. Without sack limits, it's a line that can't be read.
