@@ -357,6 +357,13 @@ export fn Sacker.push(edit self, label: Label) -> Batch fails OutOfOrder {
   Batch { bundles, sacks: @rack.collect() }
 }
 
+// Closes the open sacks for a truck that's leaving, and returns them, narrowest first. One that's
+// below the sack minimum stays open. This ties no bundle, and ends no place.
+export fn Sacker.load_truck(edit self) -> List<Sack> {
+  @rack.close_filled()
+  @rack.collect()
+}
+
 // Ends the mailing, and returns the rest of its bundles and sacks, with its totals. This frees the
 // sacker.
 export fn Sacker.finish(take self) -> Finished {

@@ -274,3 +274,96 @@ test "sack limits have to leave room for a bundle, however large they are" {
   expect Sacker.new(1, top, 2, top) fails BadSackLimits { sack_min: 2, sack_max: top }
   expect Sacker.new(6, 5, 0, 0) fails BadLimits { min: 6, max: 5 }
 }
+
+// Pushes so many copies to each route. None of those calls may close a sack.
+fn fill(edit sacker: Sacker, runs: [([u8], Int)]) {
+  for (path, copies) in runs {
+    for _ in 0..copies { expect sacker.push(label_for(path)).sacks.is_empty() }
+  }
+}
+
+fn loaded(edit sacker: Sacker) -> List<Text> {
+  sacker.load_truck().map(sack => describe("truck", sack))
+}
+
+test "a truck takes every place's sack, the narrowest first" {
+  var sacker = Sacker.new(2, 2, 2, 10)
+  for path in ["M/T/A", "N/T/A", "P/T/A", "P/U/A", "P/V/A", "P/V/B", "P/V/C", "P/V/C"] {
+    fill(edit sacker, [(path, 1)])
+  }
+
+  expect loaded(edit sacker) == [
+    "truck closes Sack 1: ROUTE P/V/C, 1 bundle, 2 copies [4]",
+    "truck closes Sack 2: TOWN P/V, 1 bundle, 2 copies [3]",
+    "truck closes Sack 3: MIXED P, 1 bundle, 2 copies [2]",
+    "truck closes Sack 4: MIXED, 1 bundle, 2 copies [1]",
+  ]
+
+  Finished { rest, totals } = sacker.finish()
+  expect rest == Batch { bundles: [], sacks: [] }
+  expect [totals.route, totals.town, totals.mixed].map(counts) == ["2, 1, 1", "2, 1, 1", "4, 2, 2"]
+}
+
+test "a place whose sack has left begins another, which is passed on if it's short" {
+  var sacker = Sacker.new(2, 2, 4, 10)
+  fill(edit sacker, [("N/T/A", 4)])
+  expect loaded(edit sacker) == ["truck closes Sack 1: ROUTE N/T/A, 2 bundles, 4 copies [1, 2]"]
+  expect sacked(sacker, [("N/T/A", 2), ("N/T/B", 2)]) == [
+    "finish closes Sack 2: TOWN N/T, 2 bundles, 4 copies [3, 4]",
+    "route 8, 4, 1; town 0, 0, 1; mixed 0, 0, 0",
+  ]
+}
+
+test "a truck ties no bundle, and gets nothing if no sack has one" {
+  labels = List.filled_by(74, at => Label { subscriber: u64(at + 1), route: route_at("N/T/A") })
+  nothing = Batch { bundles: [], sacks: [] }
+  var sacker = Sacker.new(10, 50, 24, 100)
+  expect loaded(edit sacker).is_empty()
+  for label in labels[..59] { expect sacker.push(label) == nothing }
+  expect loaded(edit sacker).is_empty()
+
+  expect sacker.push(labels[59]).bundles.map(bundle => bundle.slip.number) == [1]
+  expect loaded(edit sacker) == ["truck closes Sack 1: ROUTE N/T/A, 1 bundle, 50 copies [1]"]
+  expect loaded(edit sacker).is_empty()
+
+  for label in labels[60..] { expect sacker.push(label) == nothing }
+  rest = sacker.finish().rest
+  expect rest.bundles.map(bundle => bundle.slip.number) == [2]
+  expect rest.bundles[0].labels == labels[50..]
+  expect rest.sacks.map(sack => describe("finish", sack))
+    == ["finish closes Sack 2: ROUTE N/T/A, 1 bundle, 24 copies [2]"]
+}
+
+test "after a truck, postal order goes on from the last label accepted" {
+  var sacker = Sacker.new(1, 1, 1, 5)
+  fill(edit sacker, [("N/T/B", 1)])
+  expect loaded(edit sacker) == ["truck closes Sack 1: ROUTE N/T/B, 1 bundle, 1 copy [1]"]
+  expect sacker.push(label_for("N/T/A")) fails OutOfOrder { latest: route_at("N/T/B") }
+  expect sacked(sacker, [("N/T/B", 1)]) == [
+    "finish closes Sack 2: ROUTE N/T/B, 1 bundle, 1 copy [2]",
+    "route 2, 2, 2; town 0, 0, 0; mixed 0, 0, 0",
+  ]
+}
+
+test "a short sack misses the truck, and goes on filling" {
+  var sacker = Sacker.new(10, 50, 60, 120)
+  fill(edit sacker, [("N/T/A", 60)])
+  expect loaded(edit sacker).is_empty()
+  fill(edit sacker, [("N/T/A", 50)])
+  expect loaded(edit sacker) == ["truck closes Sack 1: ROUTE N/T/A, 2 bundles, 100 copies [1, 2]"]
+}
+
+test "a truck takes the filled sacks from between short ones" {
+  var sacker = Sacker.new(1, 1, 2, 5)
+  fill(edit sacker, [("M/T/A", 1), ("N/T/A", 1), ("N/U/A", 1), ("N/V/A", 1), ("N/V/B", 1)])
+  fill(edit sacker, [("N/V/C", 1)])
+  expect loaded(edit sacker) == [
+    "truck closes Sack 1: TOWN N/V, 2 bundles, 2 copies [4, 5]",
+    "truck closes Sack 2: MIXED N, 2 bundles, 2 copies [2, 3]",
+  ]
+
+  expect sacked(sacker, []) == [
+    "finish closes Sack 3: MIXED, 2 bundles, 2 copies [1, 6]",
+    "route 6, 6, 0; town 0, 0, 1; mixed 0, 0, 2",
+  ]
+}

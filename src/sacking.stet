@@ -177,6 +177,13 @@ pub fn Rack.finish(edit self) {
   if not @open.is_empty() { @close_narrowest() }
 }
 
+// Closes each sack that has the minimum, narrowest first. No place ends, so a short one stays open.
+pub fn Rack.close_filled(edit self) {
+  for at in reverse 0..@open.size {
+    if @open[at].copies >= @limits.min { @close(at) }
+  }
+}
+
 // Removes the closed sacks, and returns them in the order that they closed.
 pub fn Rack.collect(edit self) -> List<Sack> {
   @collected = proof_only(@collected + @closed)
@@ -236,7 +243,11 @@ fn Rack.close_narrowest(edit self) {
   claim @depth() < old @depth()
   claim @holds_same_as(old self)
 
-  OpenSack { destination, entries, copies } = @open.remove(@open.size - 1)
+  @close(@open.size - 1)
+}
+
+fn Rack.close(edit self, at: Int) {
+  OpenSack { destination, entries, copies } = @open.remove(at)
   tag = Tag { number: @totals.sacks() + 1, destination, bundles: entries.size, copies }
   @totals.add_sack(tag)
   @closed.push(Sack { tag, bundle_numbers: entries.map(entry => entry.number) })
