@@ -1,6 +1,7 @@
 // Checks sacked mailings against the rules, and against a slow model in which the four places take
 // their turns in every call. The model says which call closes each sack, and what's in it.
 
+import random
 import /bundler { Batch, Bundler, OutOfOrder, Sacker }
 import /src/postal { Bundle, Destination, Label, Route, Sack, Slip, Tag }
 import /src/sizing { Limits }
@@ -54,6 +55,16 @@ fn Model.call(
   copy @closed[earlier..]
 }
 
+// The sacks that a truck gets while the mailing is in these places. It can't take a short one.
+fn Model.truck(edit self, places: [Destination]) -> List<Sack> {
+  earlier = @closed.size
+  for level, place in places {
+    if copies_in(@open[level]) >= @limits.min { @close(level, place) }
+  }
+
+  copy @closed[earlier..]
+}
+
 fn tally(slips: [Slip], sacks: [Sack], counts: fn(Destination) -> Bool) -> Tally {
   own = slips.filter(slip => counts(slip.destination))
   Tally {
@@ -64,11 +75,17 @@ fn tally(slips: [Slip], sacks: [Sack], counts: fn(Destination) -> Bool) -> Tally
 }
 
 // Mails the labels with sacks and without. After each, it pushes one that has to be refused.
-fn check_mailing(limits: Limits, sack_limits: Limits, labels: [Label]) {
+// `trucks` says, for each truck, how many labels are mailed before it leaves.
+fn check_mailing(limits: Limits, sack_limits: Limits, labels: [Label], trucks: [Int] = []) {
   var bundler = Bundler.new(limits.min, limits.max)
   var sacker = Sacker.new(limits.min, limits.max, sack_limits.min, sack_limits.max)
   var model = Model { limits: sack_limits }, places = List<Destination>(), mailed = List<Bundle>()
-  for label in labels {
+  for at in 0..=labels.size {
+    for _ in 0..trucks.count(truck => truck == at) {
+      expect sacker.load_truck() == model.truck(places)
+    }
+
+    label = labels.get(at) else break
     bundles = bundler.push(label)
     sacks = model.call(places, destinations(label.route), bundles)
     expect sacker.push(label) == Batch { bundles, sacks }
@@ -146,4 +163,44 @@ test "sack limits that a real paper might have, and the largest" {
   (sack_min, spare) = each((24, 27), (125, 0), (125, 400), (Int.max_value() - most, 1))
   labels = labels_for(awkward_counts(fewest, most, 1), each(1, 4, 10))
   check_mailing(limits, sacks_for(limits, sack_min, spare), labels)
+}
+
+test "a truck at any point of a mailing, and two at every point" {
+  labels = [blank, blank] + labels_for(List.filled_by(24, at => at * at % 11 % 6), each(1, 2, 3))
+  (fewest, most) = each((1, 1), (2, 2), (2, 3), (3, 4))
+  limits = Limits { min: fewest, max: most }
+  points = List.filled_by(labels.size + 1, at => at)
+  for sack_min in 1..=8 {
+    sack_limits = sacks_for(limits, sack_min, 2)
+    for at in points { check_mailing(limits, sack_limits, labels, [at]) }
+    check_mailing(limits, sack_limits, labels, points + points)
+  }
+}
+
+fn random_trucks(count: Int, labels: [Label], seed: u64) -> List<Int> {
+  var rng = random.new(seed)
+  List.filled_by(count, _ => rng.below(labels.size + 1))
+}
+
+test "generated mailings with trucks" (
+  fewest: Minimum,
+  room: Room,
+  sack_min: Count,
+  spare: Room,
+  counts: List<Count>,
+  width: Width,
+  truck_count: Count,
+  seed: u64,
+) {
+  limits = Limits { min: fewest, max: fewest + room }
+  labels = labels_for(counts.map(count => Int(count)), width)
+  trucks = random_trucks(truck_count, labels, seed)
+  check_mailing(limits, sacks_for(limits, sack_min + 1, spare), labels, trucks)
+}
+
+test "trucks during a mailing that a real paper might have" {
+  limits = Limits { min: 10, max: 50 }
+  (sack_min, spare) = each((24, 27), (125, 400))
+  labels = labels_for(awkward_counts(10, 50, 1), each(1, 4, 10))
+  check_mailing(limits, sacks_for(limits, sack_min, spare), labels, random_trucks(100, labels, 1))
 }
