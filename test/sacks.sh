@@ -1,5 +1,6 @@
 #!/bin/sh
-# Tests sacks and totals through the C callers. It has its own folder, so it can run beside hosts.sh.
+# Tests sacks, trucks and totals through the C callers. It has its own folder, so it can run beside
+# hosts.sh.
 set -eu
 
 dir=dist/sacks
@@ -80,6 +81,60 @@ Bundle 2: ROUTE N/T/C, 1 copy
 Sack 1: ROUTE N/T/B, 1 bundle, 1 copy
   1
 '
+
+{ printf '%s N T A\n' $(seq 8); echo TRUCK; printf '%s N T A\n' $(seq 9 12); } |
+  $dir/mailroom 3 5 5 20 > $dir/printed.txt
+diff - $dir/printed.txt <<'END'
+Bundle 1: ROUTE N/T/A, 5 copies
+  1  2  3  4  5
+Sack 1: ROUTE N/T/A, 1 bundle, 5 copies
+  1
+Bundle 2: ROUTE N/T/A, 4 copies
+  6  7  8  9
+Bundle 3: ROUTE N/T/A, 3 copies
+  10  11  12
+Sack 2: ROUTE N/T/A, 2 bundles, 7 copies
+  2  3
+Total ROUTE: 12 copies, 3 bundles, 2 sacks
+Total TOWN: 0 copies, 0 bundles, 0 sacks
+Total MIXED: 0 copies, 0 bundles, 0 sacks
+END
+
+unreadable='expected SUBSCRIBER REGION TOWN ROUTE'
+bundle='Bundle 1: ROUTE N/T/A, 1 copy\n  1\n'
+sack='Sack 1: ROUTE N/T/A, 1 bundle, 1 copy\n  1\n'
+expect_refusal '1 1' '1 N T A\nTRUCK\nTRUCK 2\n' 1 "line 2: $unreadable" "$bundle"
+for line in TRUCK ' \tTRUCK\t ' 'TRUCK\r'; do
+  expect_refusal '1 1 1 5' "1 N T A\n$line\nTRUCK 2\n" 1 "line 3: $unreadable" "$bundle$sack"
+done
+
+for line in '' truck TRUC TRUCKS 'TRUCK TRUCK' 'TRUCK N T A' '2 TRUCK' 'TRUCK\000' '\000TRUCK'; do
+  expect_refusal '1 1 1 5' "1 N T A\n$line\n" 1 "line 2: $unreadable" "$bundle"
+done
+
+# TRUCK is still a code like any other, and a truck's line can be the last, with no line break.
+printf 'TRUCK\n1 TRUCK TRUCK TRUCK\nTRUCK' | $dir/mailroom 1 1 1 5 > $dir/printed.txt
+diff - $dir/printed.txt <<'END'
+Bundle 1: ROUTE TRUCK/TRUCK/TRUCK, 1 copy
+  1
+Sack 1: ROUTE TRUCK/TRUCK/TRUCK, 1 bundle, 1 copy
+  1
+Total ROUTE: 1 copy, 1 bundle, 1 sack
+Total TOWN: 0 copies, 0 bundles, 0 sacks
+Total MIXED: 0 copies, 0 bundles, 0 sacks
+END
+
+# A truck's tags reach the printer while the input is still open.
+rm -f $dir/printer
+mkfifo $dir/printer
+{
+  exec 3< $dir/printer
+  printf '1 N T A\nTRUCK\n'
+  timeout 30 head -n 4 <&3 > $dir/printed.txt || :
+  exec >&-
+  cat <&3 > /dev/null
+} | $dir/mailroom 1 1 1 5 > $dir/printer
+printf "$bundle$sack" | diff - $dir/printed.txt
 
 compile sack_tests
 $dir/sack_tests

@@ -1,5 +1,6 @@
 // A small mailroom. Standard input stands for the subscriber database, with a line for each copy in
-// postal order, and standard output for the printer.
+// postal order, and standard output for the printer. With sacks, a line TRUCK says that one is
+// leaving.
 
 #include <errno.h>
 #include <inttypes.h>
@@ -31,11 +32,21 @@ static bool parse_number(const char *text, uint64_t largest, uint64_t *number) {
   return errno == 0 && end != text && *end == '\0' && *number <= largest;
 }
 
+static const char blanks[] = " \t\r\n";
+
+// Whether the line's only word is TRUCK.
+static bool is_truck(const char *line, size_t size) {
+  const char *word = line + strspn(line, blanks);
+  if (strncmp(word, "TRUCK", strlen("TRUCK")) != 0) return false;
+
+  const char *rest = word + strlen("TRUCK");
+  return rest + strspn(rest, blanks) == line + size;
+}
+
 // Reads "SUBSCRIBER REGION TOWN ROUTE". The label points into `line`.
 static bool parse_label(char *line, size_t size, bundler_Label *label) {
   if (memchr(line, '\0', size)) return false;  // It would hide the rest of the line from strtok.
 
-  const char *blanks = " \t\r\n";
   char *words[4];
   for (int i = 0; i < 4; i++) {
     words[i] = strtok(i == 0 ? line : NULL, blanks);
@@ -73,10 +84,9 @@ static void print_bundles_and_free(bundler_BundleList bundles) {
   bundler_drop_BundleList(&bundles);
 }
 
-static void print_batch_and_free(bundler_Batch batch) {
-  print_bundles_and_free(batch.bundles);
-  for (size_t i = 0; i < batch.sacks.size; i++) {
-    const bundler_Sack *sack = &batch.sacks.data[i];
+static void print_sacks_and_free(bundler_SackList sacks) {
+  for (size_t i = 0; i < sacks.size; i++) {
+    const bundler_Sack *sack = &sacks.data[i];
     print_line_and_free(bundler_Tag_line(&sack->tag));
     for (size_t j = 0; j < sack->bundle_numbers.size; j++) {
       printf("  %" PRId64, sack->bundle_numbers.data[j]);
@@ -84,7 +94,12 @@ static void print_batch_and_free(bundler_Batch batch) {
     putchar('\n');
   }
 
-  bundler_drop_SackList(&batch.sacks);
+  bundler_drop_SackList(&sacks);
+}
+
+static void print_batch_and_free(bundler_Batch batch) {
+  print_bundles_and_free(batch.bundles);
+  print_sacks_and_free(batch.sacks);
 }
 
 static void print_total(const char *name, const bundler_Tally *tally) {
@@ -121,8 +136,24 @@ static bool push_to_sacker(bundler_Sacker *sacker, const bundler_Label *label) {
   return is_ok;
 }
 
-// Pushes a line's label. Returns what was wrong, or NULL.
+static void load_truck(bundler_Sacker *sacker) {
+  bundler_SackList sacks;
+  if (bundler_TRY(NULL, sacks = bundler_Sacker_load_truck(sacker)) != bundler_RETURNED) {
+    fprintf(stderr, "truck: %s\n", bundler_stopped());
+    exit(1);
+  }
+
+  print_sacks_and_free(sacks);
+  fflush(stdout);  // The truck can't wait for the buffer to fill. main reports a failed write.
+}
+
+// Pushes a line's label, or loads its truck. Returns what was wrong, or NULL.
 static const char *mail_line(Mailing *mailing, char *line, size_t size) {
+  if (mailing->has_sacks && is_truck(line, size)) {
+    load_truck(&mailing->sacker);
+    return NULL;
+  }
+
   bundler_Label label;
   if (!parse_label(line, size, &label)) return "expected SUBSCRIBER REGION TOWN ROUTE";
 

@@ -81,8 +81,34 @@ static void test_mailing_in_heap(int bundle_size, int sack_size) {
   assert(heap.size == 0);
 }
 
+// Sends a truck after each of a million labels, in the same heap. Every second one finds a sack.
+static void test_trucks_in_heap(void) {
+  bundler_Heap heap = {.limit = 1 << 16};
+  bundler_SackerOrBadLimitsOrBadSackLimits made;
+  assert(bundler_TRY(&heap, made = bundler_Sacker_new(1, 1, 2, 10)) == bundler_RETURNED);
+  assert(made.kind == bundler_SackerOrBadLimitsOrBadSackLimits_ok);
+
+  for (int i = 1; i <= label_count; i++) {
+    bundler_Label label = {i, {borrow("N"), borrow("T"), borrow("A")}};
+    bundler_BatchOrOutOfOrder pushed;
+    assert(bundler_TRY(&heap, pushed = bundler_Sacker_push(&made.ok, &label)) == bundler_RETURNED);
+    assert(pushed.kind == bundler_BatchOrOutOfOrder_ok && pushed.ok.sacks.size == 0);
+    assert(bundler_TRY(&heap, bundler_drop_Batch(&pushed.ok)) == bundler_RETURNED);
+
+    bundler_SackList sacks;
+    assert(bundler_TRY(&heap, sacks = bundler_Sacker_load_truck(&made.ok)) == bundler_RETURNED);
+    assert(sacks.size == (i % 2 == 0));
+    assert(sacks.size == 0 || sacks.data[0].tag.number == i / 2);
+    assert(bundler_TRY(&heap, bundler_drop_SackList(&sacks)) == bundler_RETURNED);
+  }
+
+  assert(bundler_TRY(&heap, bundler_drop_Sacker(&made.ok)) == bundler_RETURNED);
+  assert(heap.size == 0);
+}
+
 int main(void) {
   test_refusal_and_tag();
   test_mailing_in_heap(1, 2);
   test_mailing_in_heap(50, 10000);
+  test_trucks_in_heap();
 }
