@@ -360,6 +360,14 @@ export fn Sacker.push(edit self, label: Label) -> Batch fails OutOfOrder {
 // Closes the open sacks for a truck that's leaving, and returns them, narrowest first. One that's
 // below the sack minimum stays open. This ties no bundle, and ends no place.
 export fn Sacker.load_truck(edit self) -> List<Sack> {
+  claim never panics
+  claim terminates
+  claim @limits() == old @limits() and are_filled(@limits(), result)
+  claim @slips() == old @slips() and @sacks() == old @sacks() + result
+
+  // Later calls get their bundles from the same bundler as if there had been no truck.
+  claim identical(@bundler, old @bundler)
+
   @rack.close_filled()
   @rack.collect()
 }

@@ -183,12 +183,14 @@ pub fn mail_so_far(fewest: Int, most: Int, labels: [Label]) -> List<Bundle> {
 }
 
 // Makes the calls of a mailroom that sacks its bundles, and returns all that they give, in order.
+// `trucks` says, for each truck, how many labels are pushed before it leaves.
 pub fn mail_in_sacks(
   fewest: Int,
   most: Int,
   sack_min: Int,
   sack_max: Int,
   labels: [Label],
+  trucks: [Int],
 ) -> Mailed {
   // A mailing is refused only for bad limits, or for labels that are out of order.
   claim succeeds
@@ -240,16 +242,28 @@ pub fn mail_in_sacks(
     invariant mailing.slips() == slips_of(bundles) and mailing.sacks() == sacks
     invariant have_true_slips(bundles, 0)
 
+    sacks.append(load_trucks(edit mailing, trucks.count(truck => truck == at)))
     batch = mailing.push(label)
     bundles.append(batch.bundles)
     sacks.append(batch.sacks)
   }
 
+  sacks.append(load_trucks(edit mailing, trucks.count(truck => truck == labels.size)))
   Finished { rest, totals } = mailing.finish()
   Mailed { bundles: bundles + rest.bundles, sacks: sacks + rest.sacks, totals }
 }
 
 pub data Mailed { bundles: List<Bundle>, sacks: List<Sack>, totals: Totals }
+
+fn load_trucks(edit mailing: Sacker, count: Int) -> List<Sack> {
+  claim identical(mailing.bundler, old mailing.bundler)
+  claim mailing.limits() == old mailing.limits() and are_filled(mailing.limits(), result)
+  claim mailing.slips() == old mailing.slips() and mailing.sacks() == old mailing.sacks() + result
+
+  var sacks = List<Sack>()
+  for _ in 0..count { sacks.append(mailing.load_truck()) }
+  sacks
+}
 
 fn push_all(edit mailing: Bundler, labels: [Label]) -> List<Bundle> {
   proved require mailing.latest().is_blank()

@@ -179,7 +179,12 @@ pub fn Rack.finish(edit self) {
 
 // Closes each sack that has the minimum, narrowest first. No place ends, so a short one stays open.
 pub fn Rack.close_filled(edit self) {
+  claim @holds_same_as(old self)
+  claim if are_filled(@limits, old @closed) { are_filled(@limits, @closed) }
+
   for at in reverse 0..@open.size {
+    invariant at <= @open.size and @holds_same_as(old self)
+
     if @open[at].copies >= @limits.min { @close(at) }
   }
 }
@@ -247,6 +252,11 @@ fn Rack.close_narrowest(edit self) {
 }
 
 fn Rack.close(edit self, at: Int) {
+  proved require 0 <= at < @open.size
+  claim never panics
+  claim @open == (old @open)[..at] + (old @open)[at + 1..]
+  claim @holds_same_as(old self)
+
   OpenSack { destination, entries, copies } = @open.remove(at)
   tag = Tag { number: @totals.sacks() + 1, destination, bundles: entries.size, copies }
   @totals.add_sack(tag)
