@@ -4,7 +4,7 @@ import ./src/postal {
   Bundle, Destination, Label, Route, Sack, Slip, Town, copies_inside, copies_to, has_route,
   have_true_slips, is_pooled, labels_in, have_true_tags, slips_of, times_sacked,
 }
-import ./src/sacking { Rack, are_filled, end_filled, fits }
+import ./src/sacking { Rack, are_filled, are_narrowest_first, end_filled, fits }
 import ./src/sizing { Limits, ending_loses_nothing }
 import ./src/totals { Totals, too_many_copies }
 import ./src/tying { Bench, Pool, are_within, end_within, out_of_bundle_numbers }
@@ -364,6 +364,10 @@ export fn Sacker.load_truck(edit self) -> List<Sack> {
   claim terminates
   claim @limits() == old @limits() and are_filled(@limits(), result)
   claim @slips() == old @slips() and @sacks() == old @sacks() + result
+
+  // Only a short sack misses the truck, and it stays as it was.
+  claim @rack.has_just_short_sacks_of(old @rack)
+  claim are_narrowest_first(result)
 
   // Later calls get their bundles from the same bundler as if there had been no truck.
   claim identical(@bundler, old @bundler)

@@ -39,6 +39,10 @@ pub spec fn Destination.covers(self, other: Destination) -> Bool {
   }
 }
 
+pub spec fn Destination.is_wider_than(self, other: Destination) -> Bool {
+  @covers(other) and self != other
+}
+
 // `covers` agrees with `serves`, and of two destinations for one route, just one covers the other.
 pub proof fn destinations_nest(one: Destination, other: Destination, route: Route) {
   require other.serves(route)

@@ -106,6 +106,17 @@ pub spec fn end_filled(limits: Limits, sacks: [Sack]) -> Bool {
   }
 }
 
+pub spec fn are_narrowest_first(sacks: [Sack]) -> Bool {
+  every at in 1..sacks.size {
+    sacks[at].tag.destination.is_wider_than(sacks[at - 1].tag.destination)
+  }
+}
+
+// Whether the open sacks are just those that were short in `before`, with the same bundles.
+pub spec fn Rack.has_just_short_sacks_of(self, before: Rack) -> Bool {
+  @open == before.open.filter(sack => sack.copies < @limits.min)
+}
+
 // Whether every place that doesn't include `place` has ended.
 spec fn Rack.is_at(self, place: Destination) -> Bool {
   @open.size == 0 or @open[@open.size - 1].destination.covers(place)
@@ -181,9 +192,18 @@ pub fn Rack.finish(edit self) {
 pub fn Rack.close_filled(edit self) {
   claim @holds_same_as(old self)
   claim if are_filled(@limits, old @closed) { are_filled(@limits, @closed) }
+  claim @has_just_short_sacks_of(old self)
+  claim if old @closed.size == 0 { are_narrowest_first(@closed) }
+
+  spec before = @open
 
   for at in reverse 0..@open.size {
     invariant at <= @open.size and @holds_same_as(old self)
+    invariant @open == before[..at] + before[at..].filter(sack => sack.copies < @limits.min)
+    invariant if old @closed.size == 0 { are_narrowest_first(@closed) }
+    invariant if old @closed.size == 0 and @closed.size > 0 and at > 0 {
+      before[at - 1].destination.is_wider_than(@closed[@closed.size - 1].tag.destination)
+    }
 
     if @open[at].copies >= @limits.min { @close(at) }
   }
