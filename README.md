@@ -45,6 +45,9 @@ call's sacks, each tag above its bundles' numbers. It ends like this:
     Total TOWN: 3 copies, 1 bundle, 0 sacks
     Total MIXED: 4 copies, 2 bundles, 2 sacks
 
+With sack limits, a line whose only word is `TRUCK` says that a truck is leaving. The demo prints
+that truck's sacks there and then.
+
 ## Calling it from C
 
 Include bundler.h, and start from [hosts/c/mailroom.c](hosts/c/mailroom.c).
@@ -85,9 +88,14 @@ ends with too few copies in its sack, those bundles pass to the next wider place
 |-|-|-|
 | `bundler_Sacker_new(min, max, sack_min, sack_max)` | Begins a mailing. All four limits are in copies. Fails with `BadLimits` as above, or else with `BadSackLimits` unless sack_min >= 1 and sack_max >= sack_min + max - 1. | `bundler_Sacker_finish`, or `bundler_drop_Sacker` to abandon the mailing |
 | `bundler_Sacker_push(&sacker, &label)` | Returns a batch: the `bundles` that are ready, and the `sacks` that this call closed. Each sack has a `tag`, and its `bundle_numbers`. Fails if the label is out of order. | `bundler_drop_Batch`, or `bundler_drop_OutOfOrder` |
+| `bundler_Sacker_load_truck(&sacker)` | Says that a truck is leaving. Closes each open sack that has the sack minimum, and returns them, narrowest first. | `bundler_drop_SackList` |
 | `bundler_Sacker_finish((bundler_SackerTaken){&sacker})` | Returns the last batch as `rest`, and `totals` with a tally for each of `route`, `town` and `mixed`. Frees the sacker. | `bundler_drop_Finished` |
 | `bundler_Tag_line(&tag)` | Words a tag as above, with its codes escaped as on a slip. | `bundler_drop_U8List` |
 | `bundler_Tally_line(&tally)` | Words a tally's three numbers, as in `7 copies, 2 bundles, 1 sack`. | `bundler_drop_U8List` |
+
+A truck may leave at any time before the finish, and as often as you like. It ties no bundle and
+ends no place, so the next label may be for the same route. **A sack that's below the sack minimum
+stays open, and misses the truck,** since only a mailing's final sack may be short.
 
 Sacking keeps a number and a count for each bundle in an open sack, and only totals for the rest.
 
@@ -116,7 +124,7 @@ It's also proved that a refused label changes nothing, and that `Slip_line` alwa
 slip's fields worded and escaped as above. Its line never holds a byte below 0x20, or 0x7F, and
 slips for different destinations never have the same line, whatever their numbers and counts.
 
-These are proved for every sacked mailing:
+These are proved for every sacked mailing, however many trucks leave, and whenever they do:
 
 - It's refused exactly when the bundle or sack limits are bad, or the labels are out of order. A
   refused label changes nothing.
@@ -126,7 +134,10 @@ These are proved for every sacked mailing:
 - No sack exceeds the sack maximum, and none is empty. Only the final sack may fall below the sack
   minimum, and then it's a mixed one with no region.
 - The totals agree with the slips and tags.
-- Each call returns the bundles that it got from the same call on a plain bundler.
+- Each push, and the finish, returns the bundles that it got from the same call on a plain bundler.
+  A truck leaves that bundler exactly as it was.
+- A truck gets the bundles of every open sack that has the minimum, and leaves the short ones as
+  they were. Its sacks come narrowest first.
 - Every call ends. None panics, except at two run-time checks: that bundle numbers stay within 2^56,
   and that a total of copies stays below 2^63.
 - `Tag_line` and `Tally_line` always return, worded as above. A tag's line never holds a byte below
@@ -137,13 +148,14 @@ The rest is only tested:
 - A slow model says what each call should return, with minimums up to 125. That checks the printing
   order, that bundles are as few and as even as NOTES.md says, that labels keep their order, and
   that those that are pooled are the last of their run.
-- A second slow model says which sack each bundle goes in, and which call closes it. Its tests also
-  run each mailing with sacks and without, and compare every call's bundles.
+- A second slow model says which sack each bundle goes in, and which call closes it, with trucks and
+  without. Its tests also run each mailing on a plain bundler, and compare every call's bundles.
 - Examples, and every pair of bytes, cover how codes compare.
 - The C interface and the demo are tested under sanitizers. The interface's tests include mailings
   of a million labels, every code of up to two bytes, and calls that stop for a lack of memory. The
   demo's include every byte in each word of a line, and reads that fail partway through one.
-- That sacking keeps no labels and no returned sacks is tested on a million labels in a 64 KB heap.
+- That sacking keeps no labels and no returned sacks is tested on a million labels in a 64 KB heap,
+  with trucks and without.
 
 Where the proofs stop:
 
