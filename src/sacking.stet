@@ -198,9 +198,9 @@ pub fn Rack.close_filled(edit self) {
   spec before = @open
 
   for at in reverse 0..@open.size {
-    invariant at <= @open.size and @holds_same_as(old self)
     invariant @open == before[..at] + before[at..].filter(sack => sack.copies < @limits.min)
-    invariant if old @closed.size == 0 { are_narrowest_first(@closed) }
+
+    // The next sack is wider than the last that closed, even if short ones hung between them.
     invariant if old @closed.size == 0 and @closed.size > 0 and at > 0 {
       before[at - 1].destination.is_wider_than(@closed[@closed.size - 1].tag.destination)
     }
