@@ -101,11 +101,14 @@ Sacking keeps a number and a count for each bundle in an open sack, and only tot
 
 ## What's proved, and what's tested
 
-[proved.stet](proved.stet) proves these for a whole mailing, with any limits, any labels and codes
-of any bytes, as long as memory doesn't run out:
+[proved.stet](proved.stet) states the rules for a whole mailing. The proofs cover any limits, any
+labels and codes of any bytes.
+
+Proved for a mailing **without sacks**:
 
 - Every call ends, and none panics.
-- It's refused exactly when the limits are bad or the labels are out of order.
+- It's refused exactly when the limits are bad or the labels are out of order. A refused label
+  changes nothing.
 - Every label lands in exactly one bundle.
 - No bundle exceeds the maximum, and none is empty.
 - A route whose copies can be divided within the limits is never pooled.
@@ -113,55 +116,55 @@ of any bytes, as long as memory doesn't run out:
   short only if what the regions left over can't be divided within the limits.
 - Slips are numbered from 1 in printing order. Each has its bundle's count, and a destination that
   includes every label in the bundle.
-- Leftovers go to the narrowest pool that can bundle them. Of the labels that reach a route, a town
-  or a region, fewer than the minimum are passed on, and no other choice of that place's bundles
-  would pass on fewer.
-- After each push, the copies that are waiting for a route, town or mixed bundle are either too few
-  for a full one, or tying one could leave a leftover that waiting would have avoided.
+- Each route, town and region bundles as many of the labels that reach it as the limits allow. It
+  passes on fewer than the minimum.
+- A full bundle is held back only while tying it could leave an undersized leftover.
 - Once a push has left a route, a town or a region behind, all of its bundles have been returned.
 
-It's also proved that a refused label changes nothing, and that `Slip_line` always returns, with the
-slip's fields worded and escaped as above. Its line never holds a byte below 0x20, or 0x7F, and
-slips for different destinations never have the same line, whatever their numbers and counts.
+Proved for a mailing **with sacks**, however many trucks leave, and whenever they do:
 
-These are proved for every sacked mailing, however many trucks leave, and whenever they do:
-
+- Every call ends. None panics, unless bundle numbers pass 2^56 or a total of copies reaches 2^63.
 - It's refused exactly when the bundle or sack limits are bad, or the labels are out of order. A
   refused label changes nothing.
 - Every bundle lands in exactly one sack.
-- Tags are numbered from 1. Each has its sack's counts of bundles and copies, and a destination that
-  includes every bundle's. A sack lists its bundles in ascending order.
 - No sack exceeds the sack maximum, and none is empty. Only the final sack may fall below the sack
   minimum, and then it's a mixed one with no region.
+- Slips are numbered, counted and addressed rightly, as above.
+- Tags are numbered from 1. Each has its sack's counts of bundles and copies, and a destination that
+  includes every bundle's. A sack lists its bundles in ascending order.
 - The totals agree with the slips and tags.
-- Each push, and the finish, returns the bundles that it got from the same call on a plain bundler.
-  A truck leaves that bundler exactly as it was.
 - A truck gets the bundles of every open sack that has the minimum, and leaves the short ones as
   they were. Its sacks come narrowest first.
-- Every call ends. None panics, except at two run-time checks: that bundle numbers stay within 2^56,
-  and that a total of copies stays below 2^63.
-- `Tag_line` and `Tally_line` always return, worded as above. A tag's line never holds a byte below
-  0x20, or 0x7F.
+- A truck ties no bundle, and leaves the waiting labels as they were.
+
+A mailing with sacks gives the same bundles as one without, call by call, but **that's only
+tested.** So with sacks, the first list's other rules rest on that test, including that every label
+lands in exactly one bundle.
+
+Proved for the printed lines:
+
+- `Slip_line`, `Tag_line` and `Tally_line` always return, worded and escaped as above.
+- A slip's or a tag's line never holds a byte below 0x20, or 0x7F.
+- Slips for different destinations never have the same line, whatever their numbers and counts.
 
 The rest is only tested:
 
-- A slow model says what each call should return, with minimums up to 125. That checks the printing
-  order, that bundles are as few and as even as NOTES.md says, that labels keep their order, and
-  that those that are pooled are the last of their run.
-- A second slow model says which sack each bundle goes in, and which call closes it, with trucks and
-  without. Its tests also run each mailing on a plain bundler, and compare every call's bundles.
-- Examples, and every pair of bytes, cover how codes compare.
-- The C interface and the demo are tested under sanitizers. The interface's tests include mailings
-  of a million labels, every code of up to two bytes, and calls that stop for a lack of memory. The
+- The printing order, how many bundles there are and their sizes, that labels keep their order, and
+  that a run's last labels are the ones pooled. A slow model checks these, with minimums up to 125.
+- Which sack each bundle goes in, and which call closes it. A second slow model checks these, with
+  trucks and without.
+- That postal order compares codes byte by byte. Examples and every pair of bytes cover that.
+- The C interface and the demo, under sanitizers. The interface's tests include mailings of a
+  million labels, every code of up to two bytes, and calls that stop for a lack of memory. The
   demo's include every byte in each word of a line, and reads that fail partway through one.
-- That sacking keeps no labels and no returned sacks is tested on a million labels in a 64 KB heap,
+- That sacking keeps no labels and no returned sacks. A million labels are mailed in a 64 KB heap,
   with trucks and without.
 
 Where the proofs stop:
 
 - They begin inside the C interface. That it passes a code's bytes through unchanged is only tested,
   and pointers and sizes are taken on trust.
-- They don't limit time or memory. Close limits, such as 999 to 1000, can hold a whole route.
-- A whole mailing is a list, so it has at most 2^48 labels. Beyond that, each call on a bundler is
-  still proved to end, and its only possible panic is a run-time check that bundle numbers stay
-  within 2^56.
+- They assume that memory doesn't run out, and don't limit time or memory. Close limits, such as 999
+  to 1000, can hold a whole route.
+- They cover a whole mailing of up to 2^48 labels. Beyond that, each call without sacks is still
+  proved to end, and panics only if bundle numbers pass 2^56.
