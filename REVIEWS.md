@@ -55,3 +55,46 @@ The program does each of these as README.md or NOTES.md says.
   under wide and close limits. Each took under 5 s. Limits that hold every label took 500 MB.
 - A copy whose `Sacker.push` throws away the route's waiting labels. Every claim was still proved,
   and 13 tests failed. So the rules for bundles are proved only for a mailing without sacks.
+
+## 2027-01-07, second review, at 44142b3
+No new bug. The code hasn't changed since the review above, so its bug and its questions still stand.
+
+### For the owner to decide
+None of these breaks a rule in SPEC.md, README.md or NOTES.md, but each could hurt a user.
+
+1. **The demo goes on mailing after a write fails, and says so only at the end.** With `2 2 2 4`, I
+   sent four pairs of labels, each followed by `TRUCK`, and let writes fail from the second truck to
+   the third. Bundles and sacks 2 and 3 were lost, and the printout had the line
+   `Bundle 2: ROUBundle 4: ROUTE N/T/A, 2 copies`, and then totals for all four. It said
+   `can't print the bundles` and exited with 1, but only once the input had ended, after the trucks
+   had left. If it stops at a bad line first, it never mentions the write:
+   `printf '1 N T A\nTRUCK\nbad\n' | out/mailroom 1 1 1 5 > /dev/full` reports only line 3.
+2. **An empty line at the end of the file costs the mailing its finish.** With `10 50 125 400`, a
+   paper of 4,792 copies and one empty line gave an error for line 4793, and exit code 1. By then
+   141 of its 142 bundles were printed. The last 31 labels, the last 2 sacks and the totals weren't.
+3. **Close limits keep labels from trucks.** README.md gives the long look ahead as a cost in
+   memory, but a truck can't take waiting labels either. While a route goes on, its first bundle
+   comes at push 60 with limits of 10 to 50, at push 455 with 45 to 50, and at push 2,402 with 49
+   to 50. Rule 3 needs that wait.
+4. **Freeing a result outside its heap kills the caller.** For a mailing with its own heap, I called
+   `bundler_drop_Batch` without `bundler_TRY`, as the demo does for one with none. The first bundle
+   aborted the process with `free(): invalid pointer`. README.md warns of this.
+
+### What was tried
+- Every sequence of up to 7 steps (same route, new route, new town, new region, truck), under 48
+  small sets of limits: 4.7 million sacked mailings. Also 12,000 long random ones with refused
+  labels. All began with empty codes, and went through the C interface. Each call's answer matched a
+  new model, which finds the look ahead and the fewest bundles by search. It evens out as the
+  library does, so it says nothing of the bug above.
+- A million pairs of codes of up to 300 bytes, differing at each position and lying against
+  unreadable memory. Order, refusals and escaping were right, and nothing was read past a code.
+- A failure at each of a sacked mailing's 1,910 allocations in turn, and 2,000 limits on its heap.
+  With no heap, earlier results stayed whole. With one, a stop freed everything. Valgrind, which
+  sees the library's own reads, found nothing in a mailing that didn't stop.
+- 10 million labels with codes of many lengths, in a heap that never passed 360 KB. A million
+  labels, with a heap and without, and with results kept or freed, took under 2 s each way.
+- A mailing that's moved in memory and handed to a new thread 2,000 times.
+- The demo and hosts/c/tests.c from before sacks and from before trucks, against today's library.
+  They compile, the tests pass, and the demos print the same bytes as with their own libraries.
+- The demo built as C99, C11 and C2x, and the header as C++. Tags with counts at both ends of their
+  range. The demo on codes of 5 MB, closed input or output, and output appended to its own input.
