@@ -51,3 +51,6 @@ printf '1 N T A\nbad\n' |
   expect_stop "line 2: expected SUBSCRIBER REGION TOWN ROUTE\n$unprintable" \
     $dir/mailroom 1 1 > /dev/full
 yes '1 N T A' | expect_stop "$unprintable" $dir/mailroom 1 1 > /dev/full
+
+compile failure_tests
+$dir/failure_tests
