@@ -29,6 +29,8 @@
 12. No sack exceeds the sack maximum, and none is empty. Only the final sack may fall below the sack
     minimum, and then it's a mixed one with no region.
 13. Neither sacking nor a truck ever changes a bundle, its number, or the call that returns it.
+14. Whatever fails, the demo's output is the beginning of the right printout, with no hole. It exits
+    with 0 only if all of it was written.
 
 ## Other rules
 - What the regions leave over is pooled across regions.
@@ -54,6 +56,11 @@
   `Bundle 1000: MIXED, 1,000 copies`.
 - The demo stops at a line that it can't read or mail, and exits with 1. What it has printed stands,
   but the labels that were still waiting aren't printed. A last line needs no line break.
+- Once a write has failed, the demo writes nothing more and reads no further line. It says
+  `can't print the bundles`, and exits with 1. A closed pipe and a file's size limit count as failed
+  writes. Output is buffered between trucks, so a failure may not show until the next one.
+- If the demo stops for another reason and its output can't be written either, it says both, in that
+  order.
 - Sack limits are in copies. They're refused unless the sack minimum is at least 1, and the sack
   maximum is at least the sack minimum plus the bundle maximum less 1. If the bundle limits are bad
   too, the refusal is for those.

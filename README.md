@@ -48,6 +48,8 @@ call's sacks, each tag above its bundles' numbers. It ends like this:
 With sack limits, a line whose only word is `TRUCK` says that a truck is leaving. The demo prints
 that truck's sacks there and then.
 
+If a write fails, the demo stops there, says `can't print the bundles`, and exits with 1.
+
 ## Calling it from C
 
 Include bundler.h, and start from [hosts/c/mailroom.c](hosts/c/mailroom.c).
@@ -157,6 +159,8 @@ The rest is only tested:
 - The C interface and the demo, under sanitizers. The interface's tests include mailings of a
   million labels, every code of up to two bytes, and calls that stop for a lack of memory. The
   demo's include every byte in each word of a line, and reads that fail partway through one.
+- That the demo's output is the beginning of the right printout, whatever fails. A write is failed
+  after each byte of a few small mailings.
 - That sacking keeps no labels and no returned sacks. A million labels are mailed in a 64 KB heap,
   with trucks and without.
 

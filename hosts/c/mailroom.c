@@ -4,6 +4,7 @@
 
 #include <errno.h>
 #include <inttypes.h>
+#include <signal.h>
 #include <stdio.h>
 #include <stdlib.h>
 #include <string.h>
@@ -63,9 +64,28 @@ static bool parse_label(char *line, size_t size, bundler_Label *label) {
   return true;
 }
 
+static void exit_unprinted(void) {
+  fputs("can't print the bundles\n", stderr);
+  _Exit(1);  // exit would write what's still buffered, which could leave a hole in the printout.
+}
+
+// Every write goes through this, so that nothing follows one that has failed. On a terminal, a
+// write can fail and still return its full count.
+static void check_write(bool is_ok) {
+  if (!is_ok || ferror(stdout)) exit_unprinted();
+}
+
+// Some disks only report a failed write here. An output that was never open has lost nothing.
+static void close_output(void) {
+  check_write(fflush(stdout) == 0);
+  if (fclose(stdout) != 0 && errno != EBADF) exit_unprinted();
+}
+
+static void end_line(void) { check_write(putchar('\n') != EOF); }
+
 static void print_line_and_free(bundler_U8List line) {
-  fwrite(line.data, 1, line.size, stdout);
-  putchar('\n');
+  check_write(fwrite(line.data, 1, line.size, stdout) == line.size);
+  end_line();
   bundler_drop_U8List(&line);
 }
 
@@ -76,9 +96,9 @@ static void print_bundles_and_free(bundler_BundleList bundles) {
 
     // A real mailroom would look up each subscriber's address here.
     for (size_t j = 0; j < bundle->labels.size; j++) {
-      printf("  %" PRIu64, bundle->labels.data[j].subscriber);
+      check_write(printf("  %" PRIu64, bundle->labels.data[j].subscriber) >= 0);
     }
-    putchar('\n');
+    end_line();
   }
 
   bundler_drop_BundleList(&bundles);
@@ -89,9 +109,9 @@ static void print_sacks_and_free(bundler_SackList sacks) {
     const bundler_Sack *sack = &sacks.data[i];
     print_line_and_free(bundler_Tag_line(&sack->tag));
     for (size_t j = 0; j < sack->bundle_numbers.size; j++) {
-      printf("  %" PRId64, sack->bundle_numbers.data[j]);
+      check_write(printf("  %" PRId64, sack->bundle_numbers.data[j]) >= 0);
     }
-    putchar('\n');
+    end_line();
   }
 
   bundler_drop_SackList(&sacks);
@@ -103,7 +123,7 @@ static void print_batch_and_free(bundler_Batch batch) {
 }
 
 static void print_total(const char *name, const bundler_Tally *tally) {
-  printf("Total %s: ", name);
+  check_write(printf("Total %s: ", name) >= 0);
   print_line_and_free(bundler_Tally_line(tally));
 }
 
@@ -112,6 +132,7 @@ static void exit_if_stopped(int status, const bundler_Label *label) {
   if (status == bundler_RETURNED) return;
 
   fprintf(stderr, "subscriber %" PRIu64 ": %s\n", label->subscriber, bundler_stopped());
+  close_output();
   exit(1);  // A call that stops loses its mailing, so there's nothing to free.
 }
 
@@ -140,11 +161,12 @@ static void load_truck(bundler_Sacker *sacker) {
   bundler_SackList sacks;
   if (bundler_TRY(NULL, sacks = bundler_Sacker_load_truck(sacker)) != bundler_RETURNED) {
     fprintf(stderr, "truck: %s\n", bundler_stopped());
+    close_output();
     exit(1);
   }
 
   print_sacks_and_free(sacks);
-  fflush(stdout);  // The truck can't wait for the buffer to fill. main reports a failed write.
+  check_write(fflush(stdout) == 0);  // The truck can't wait for the buffer to fill.
 }
 
 // Pushes a line's label, or loads its truck. Returns what was wrong, or NULL.
@@ -235,6 +257,10 @@ int main(int argc, char **argv) {
     return 2;
   }
 
+  // A closed pipe or a file's size limit then fails the write, and doesn't kill the process.
+  signal(SIGPIPE, SIG_IGN);
+  signal(SIGXFSZ, SIG_IGN);
+
   Mailing mailing = {.has_sacks = argc == 5};
   const char *problem = begin(&mailing, limits);
   if (problem) {
@@ -242,17 +268,11 @@ int main(int argc, char **argv) {
     return 2;
   }
 
-  if (!mail_input(&mailing)) {
-    if (mailing.has_sacks) bundler_drop_Sacker(&mailing.sacker);
-    else bundler_drop_Bundler(&mailing.bundler);
-    return 1;
-  }
+  bool is_mailed = mail_input(&mailing);
+  if (is_mailed) finish(&mailing);
+  else if (mailing.has_sacks) bundler_drop_Sacker(&mailing.sacker);
+  else bundler_drop_Bundler(&mailing.bundler);
 
-  finish(&mailing);
-  if (fflush(stdout) != 0 || ferror(stdout)) {
-    fputs("can't print the bundles\n", stderr);
-    return 1;
-  }
-
-  return 0;
+  close_output();
+  return is_mailed ? 0 : 1;
 }
