@@ -52,5 +52,6 @@ printf '1 N T A\nbad\n' |
     $dir/mailroom 1 1 > /dev/full
 yes '1 N T A' | expect_stop "$unprintable" $dir/mailroom 1 1 > /dev/full
 
+# Leaks don't count here, since a call that stops with no heap leaks what it held.
 compile failure_tests
-$dir/failure_tests
+ASAN_OPTIONS=detect_leaks=0 $dir/failure_tests

@@ -82,7 +82,7 @@ expect_refusal 3 5 '1 VT 05401 C002\n2 NH 03301 C001\n' 1 'line 2: out of postal
 (
   export ASAN_OPTIONS=allocator_may_return_null=1:max_allocation_size_mb=1
   ASAN_OPTIONS=$ASAN_OPTIONS:log_path=dist/sanitizer:exitcode=99:detect_leaks=0
-  expect_refusal 1 100000 "$(yes '9 N 1 A' | head -n 20000)" 1 'subscriber 9: Memory'
+  expect_refusal 1 100000 "$(yes '9 N 1 A' | head -n 20000)" 1 'subscriber 9: out of memory'
 )
 
 compile tests

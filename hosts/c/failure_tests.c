@@ -16,23 +16,24 @@
 
 typedef struct {
   char *arguments[6];
-  const char *lines[24];  // These end at a NULL.
+  const char *const *lines;  // These end at a NULL.
   bool ends_in_read_error;
   const char *error;  // What the demo says once it has read them all, if nothing else fails.
 } Job;
 
+#define lines(...) ((const char *const[]){__VA_ARGS__, NULL})
 #define labels                                                                               \
   "1 N T A\n", "2 N T A\n", "3 N T A\n", "4 N T A\n", "5 N T A\n", "6 N T B\n", "7 N T C\n", \
       "8 N U A\n", "9 N V A\n", "10 S T A\n"
 #define labels_and_trucks "0 M T A\n", "0 M T A\n", "0 M T A\n", "0 M T B\n", "TRUCK\n", labels
 
 static const Job jobs[] = {
-    {{"mailroom", "2", "3"}, {labels}, false, ""},
-    {{"mailroom", "2", "3"}, {labels, "bad\n"}, false,
+    {{"mailroom", "2", "3"}, lines(labels), false, ""},
+    {{"mailroom", "2", "3"}, lines(labels, "bad\n"), false,
      "line 11: expected SUBSCRIBER REGION TOWN ROUTE\n"},
-    {{"mailroom", "2", "3"}, {labels}, true, "can't read the labels: Input/output error\n"},
-    {{"mailroom", "2", "3", "3", "5"}, {labels_and_trucks}, false, ""},
-    {{"mailroom", "2", "3", "3", "5"}, {labels_and_trucks, "1 A A A\n"}, false,
+    {{"mailroom", "2", "3"}, lines(labels), true, "can't read the labels: Input/output error\n"},
+    {{"mailroom", "2", "3", "3", "5"}, lines(labels_and_trucks), false, ""},
+    {{"mailroom", "2", "3", "3", "5"}, lines(labels_and_trucks, "1 A A A\n"), false,
      "line 16: out of postal order\n"},
 };
 
@@ -48,6 +49,7 @@ typedef struct {
   Buffering buffering;
   size_t room;  // One write fails after this many bytes, and then there's room again.
   bool fails_to_close;
+  size_t read_without_memory;  // Unless this is 0, the library gets no memory from that read on.
 } Trial;
 
 typedef struct {
@@ -105,6 +107,15 @@ static int close_printout(void *cookie) {
   return trial.fails_to_close ? -1 : 0;
 }
 
+static bool has_memory(void) {
+  return trial.read_without_memory == 0 || seen->reads < trial.read_without_memory;
+}
+
+static void *allocate(size_t size) { return has_memory() ? malloc(size) : NULL; }
+static void *allocate_zeros(size_t size) { return has_memory() ? calloc(1, size) : NULL; }
+static void *resize(void *block, size_t size) { return has_memory() ? realloc(block, size) : NULL; }
+static const bundler_Allocator allocator = {allocate, allocate_zeros, resize, free};
+
 static Outcome run(Trial next) {
   trial = next;
   *seen = (Outcome){0};
@@ -120,6 +131,7 @@ static Outcome run(Trial next) {
     stdout = fopencookie(
         NULL, "w", (cookie_io_functions_t){.write = write_printout, .close = close_printout});
     assert(setvbuf(stdout, buffer, trial.buffering.mode, trial.buffering.size) == 0);
+    bundler_use_allocator(&allocator);
     exit(mailroom_main(trial.job->arguments[3] ? 5 : 3, (char **)trial.job->arguments));
   }
 
@@ -166,10 +178,30 @@ static void test_failed_writes(const Job *job, Buffering buffering, const char *
   expect(outcome, right, size, job->error, unprintable);
 }
 
+// Bundle 1 is still in the buffer when memory runs out, at the finish or in the last push.
+static void test_long_route_without_memory(void) {
+  enum { count = 20000 };
+  static char texts[count][20];
+  static const char *lines[count + 1];
+  for (int i = 0; i < count; i++) {
+    snprintf(texts[i], sizeof texts[i], "%d N T %c\n", i + 1, i < 5 ? 'A' : 'B');
+    lines[i] = texts[i];
+  }
+
+  Job job = {{"mailroom", "1", "5000000"}, lines, false, ""};
+  Trial next = {&job, {_IOFBF, 4096}, .room = SIZE_MAX, .read_without_memory = count + 1};
+  const char *bundle = "Bundle 1: ROUTE N/T/A, 5 copies\n  1  2  3  4  5\n";
+  expect(run(next), bundle, strlen(bundle), "finish: out of memory\n", "");
+
+  next.read_without_memory = count;
+  expect(run(next), bundle, strlen(bundle), "subscriber 20000: out of memory\n", "");
+}
+
 int main(void) {
   seen = mmap(NULL, sizeof *seen, PROT_READ | PROT_WRITE, MAP_SHARED | MAP_ANONYMOUS, -1, 0);
   assert(seen != MAP_FAILED);
 
+  test_long_route_without_memory();
   for (const Job *job = jobs; job < jobs + count_of(jobs); job++) {
     Outcome right = run((Trial){job, bufferings[0], .room = SIZE_MAX});
     assert(right.printed[0]);
