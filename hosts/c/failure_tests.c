@@ -4,9 +4,18 @@
 #define _GNU_SOURCE
 #undef NDEBUG
 #include <assert.h>
+#include <stdio_ext.h>
 #include <sys/mman.h>
 #include <sys/wait.h>
 #include <unistd.h>
+
+#include "bundler.h"
+
+// Whether the demo has begun to word a line since its last read.
+static bool is_wording;
+#define bundler_Slip_line(slip) (is_wording = true, bundler_Slip_line(slip))
+#define bundler_Tag_line(tag) (is_wording = true, bundler_Tag_line(tag))
+#define bundler_Tally_line(tally) (is_wording = true, bundler_Tally_line(tally))
 
 #define main mailroom_main
 #include "mailroom.c"
@@ -49,13 +58,20 @@ typedef struct {
   Buffering buffering;
   size_t room;  // One write fails after this many bytes, and then there's room again.
   bool fails_to_close;
-  size_t read_without_memory;  // Unless this is 0, the library gets no memory from that read on.
+
+  // Unless they're 0, the library gets no memory from this read on, or from this allocation on.
+  size_t read_without_memory, allocation_without_memory;
 } Trial;
 
 typedef struct {
   int exit_code;
-  size_t reads;
+  size_t reads, allocations;
   bool has_failed_write, has_gone_on;
+
+  // How things stood at the last allocation. The size includes what was still buffered.
+  bool was_wording;
+  size_t size_printed;
+
   char printed[2000], error[200];
 } Outcome;
 
@@ -72,6 +88,7 @@ static size_t count_lines(const Job *job) {
 static ssize_t read_line(void *cookie, char *buffer, size_t capacity) {
   (void)cookie;
   if (seen->has_failed_write) seen->has_gone_on = true;
+  is_wording = false;
 
   const char *line = trial.job->lines[seen->reads++];
   if (!line) {
@@ -108,7 +125,11 @@ static int close_printout(void *cookie) {
 }
 
 static bool has_memory(void) {
-  return trial.read_without_memory == 0 || seen->reads < trial.read_without_memory;
+  seen->allocations++;
+  seen->was_wording = is_wording;
+  seen->size_printed = strlen(seen->printed) + __fpending(stdout);
+  return (!trial.read_without_memory || seen->reads < trial.read_without_memory) &&
+         (!trial.allocation_without_memory || seen->allocations < trial.allocation_without_memory);
 }
 
 static void *allocate(size_t size) { return has_memory() ? malloc(size) : NULL; }
@@ -178,6 +199,37 @@ static void test_failed_writes(const Job *job, Buffering buffering, const char *
   expect(outcome, right, size, job->error, unprintable);
 }
 
+// What the demo should say for the call that the outcome's last allocation was in.
+static void word_lack_of_memory(const Job *job, const Outcome *outcome, char error[100]) {
+  if (outcome->reads == 0 || outcome->was_wording) {
+    strcpy(error, "out of memory\n");
+    return;
+  }
+
+  const char *line = job->lines[outcome->reads - 1];
+  if (!line) strcpy(error, "finish: out of memory\n");
+  else if (strcmp(line, "TRUCK\n") == 0) strcpy(error, "truck: out of memory\n");
+  else sprintf(error, "subscriber %d: out of memory\n", atoi(line));
+}
+
+// Runs out of memory at each of the library's allocations, and again with a disk that's too full for
+// the last byte that had been printed.
+static void test_failed_allocations(const Job *job, const Outcome *right) {
+  for (size_t at = 1; at <= right->allocations; at++) {
+    Trial next = {job, {_IOFBF, 4096}, .room = SIZE_MAX, .allocation_without_memory = at};
+    Outcome outcome = run(next);
+    char error[100];
+    word_lack_of_memory(job, &outcome, error);
+    expect(outcome, right->printed, outcome.size_printed, error, "");
+    if (outcome.size_printed == 0) continue;
+
+    // If a truck flushed that byte, the demo stops there instead.
+    next.room = outcome.size_printed - 1;
+    outcome = run(next);
+    expect(outcome, right->printed, next.room, outcome.allocations >= at ? error : "", unprintable);
+  }
+}
+
 // Bundle 1 is still in the buffer when memory runs out, at the finish or in the last push.
 static void test_long_route_without_memory(void) {
   enum { count = 20000 };
@@ -204,8 +256,9 @@ int main(void) {
   test_long_route_without_memory();
   for (const Job *job = jobs; job < jobs + count_of(jobs); job++) {
     Outcome right = run((Trial){job, bufferings[0], .room = SIZE_MAX});
-    assert(right.printed[0]);
+    assert(right.printed[0] && right.allocations > 0);
 
+    test_failed_allocations(job, &right);
     for (size_t i = 0; i < count_of(bufferings); i++) {
       test_failed_writes(job, bufferings[i], right.printed);
     }
