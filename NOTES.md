@@ -59,6 +59,10 @@
 - Once a write has failed, the demo writes nothing more and reads no further line. It says
   `can't print the bundles`, and exits with 1. A closed pipe and a file's size limit count as failed
   writes. Output is buffered between trucks, so a failure may not show until the next one.
+- If a call to the library runs out of memory, the demo writes out what it has printed, says
+  `out of memory`, and exits with 1. For a push, a truck or the finish, that comes after
+  `subscriber 9: ` (with the label's number), `truck: ` or `finish: `. For any other call, such as
+  one that words a slip, it stands alone.
 - If the demo stops for another reason and its output can't be written either, it says both, in that
   order.
 - Sack limits are in copies. They're refused unless the sack minimum is at least 1, and the sack

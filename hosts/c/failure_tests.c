@@ -212,8 +212,8 @@ static void word_lack_of_memory(const Job *job, const Outcome *outcome, char err
   else sprintf(error, "subscriber %d: out of memory\n", atoi(line));
 }
 
-// Runs out of memory at each of the library's allocations, and again with a disk that's too full for
-// the last byte that had been printed.
+// Runs out of memory at each of the library's allocations, and again with a disk that's too full
+// for the last byte that had been printed.
 static void test_failed_allocations(const Job *job, const Outcome *right) {
   for (size_t at = 1; at <= right->allocations; at++) {
     Trial next = {job, {_IOFBF, 4096}, .room = SIZE_MAX, .allocation_without_memory = at};

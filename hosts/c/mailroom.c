@@ -81,6 +81,17 @@ static void close_output(void) {
   if (fclose(stdout) != 0 && errno != EBADF) exit_unprinted();
 }
 
+// Takes what bundler_TRY gave. Every call that may need memory is made inside that, since outside
+// it a lack of memory would abort the process, and lose what's buffered.
+static void exit_if_stopped(int status, const char *prefix) {
+  if (status == bundler_RETURNED) return;
+
+  const char *reason = status == bundler_OUT_OF_MEMORY ? "out of memory" : bundler_stopped();
+  fprintf(stderr, "%s%s\n", prefix, reason);
+  close_output();
+  exit(1);  // There's no going on, and a call that stops may have lost its mailing.
+}
+
 static void end_line(void) { check_write(putchar('\n') != EOF); }
 
 static void print_line_and_free(bundler_U8List line) {
@@ -89,10 +100,22 @@ static void print_line_and_free(bundler_U8List line) {
   bundler_drop_U8List(&line);
 }
 
+static void print_slip(const bundler_Slip *slip) {
+  bundler_U8List line;
+  exit_if_stopped(bundler_TRY(NULL, line = bundler_Slip_line(slip)), "");
+  print_line_and_free(line);
+}
+
+static void print_tag(const bundler_Tag *tag) {
+  bundler_U8List line;
+  exit_if_stopped(bundler_TRY(NULL, line = bundler_Tag_line(tag)), "");
+  print_line_and_free(line);
+}
+
 static void print_bundles_and_free(bundler_BundleList bundles) {
   for (size_t i = 0; i < bundles.size; i++) {
     const bundler_Bundle *bundle = &bundles.data[i];
-    print_line_and_free(bundler_Slip_line(&bundle->slip));
+    print_slip(&bundle->slip);
 
     // A real mailroom would look up each subscriber's address here.
     for (size_t j = 0; j < bundle->labels.size; j++) {
@@ -107,7 +130,7 @@ static void print_bundles_and_free(bundler_BundleList bundles) {
 static void print_sacks_and_free(bundler_SackList sacks) {
   for (size_t i = 0; i < sacks.size; i++) {
     const bundler_Sack *sack = &sacks.data[i];
-    print_line_and_free(bundler_Tag_line(&sack->tag));
+    print_tag(&sack->tag);
     for (size_t j = 0; j < sack->bundle_numbers.size; j++) {
       check_write(printf("  %" PRId64, sack->bundle_numbers.data[j]) >= 0);
     }
@@ -123,23 +146,24 @@ static void print_batch_and_free(bundler_Batch batch) {
 }
 
 static void print_total(const char *name, const bundler_Tally *tally) {
+  bundler_U8List line;
+  exit_if_stopped(bundler_TRY(NULL, line = bundler_Tally_line(tally)), "");
   check_write(printf("Total %s: ", name) >= 0);
-  print_line_and_free(bundler_Tally_line(tally));
+  print_line_and_free(line);
 }
 
-// Takes what bundler_TRY gave for a push. Outside that, a lack of memory would abort the process.
-static void exit_if_stopped(int status, const bundler_Label *label) {
+static void exit_if_push_stopped(int status, const bundler_Label *label) {
   if (status == bundler_RETURNED) return;
 
-  fprintf(stderr, "subscriber %" PRIu64 ": %s\n", label->subscriber, bundler_stopped());
-  close_output();
-  exit(1);  // A call that stops loses its mailing, so there's nothing to free.
+  char prefix[40];
+  snprintf(prefix, sizeof prefix, "subscriber %" PRIu64 ": ", label->subscriber);
+  exit_if_stopped(status, prefix);
 }
 
 // These two push a label, and print what's ready. They return false if it's out of order.
 static bool push_to_bundler(bundler_Bundler *bundler, const bundler_Label *label) {
   bundler_BundleListOrOutOfOrder pushed;
-  exit_if_stopped(bundler_TRY(NULL, pushed = bundler_Bundler_push(bundler, label)), label);
+  exit_if_push_stopped(bundler_TRY(NULL, pushed = bundler_Bundler_push(bundler, label)), label);
 
   bool is_ok = pushed.kind == bundler_BundleListOrOutOfOrder_ok;
   if (is_ok) print_bundles_and_free(pushed.ok);
@@ -149,7 +173,7 @@ static bool push_to_bundler(bundler_Bundler *bundler, const bundler_Label *label
 
 static bool push_to_sacker(bundler_Sacker *sacker, const bundler_Label *label) {
   bundler_BatchOrOutOfOrder pushed;
-  exit_if_stopped(bundler_TRY(NULL, pushed = bundler_Sacker_push(sacker, label)), label);
+  exit_if_push_stopped(bundler_TRY(NULL, pushed = bundler_Sacker_push(sacker, label)), label);
 
   bool is_ok = pushed.kind == bundler_BatchOrOutOfOrder_ok;
   if (is_ok) print_batch_and_free(pushed.ok);
@@ -159,12 +183,7 @@ static bool push_to_sacker(bundler_Sacker *sacker, const bundler_Label *label) {
 
 static void load_truck(bundler_Sacker *sacker) {
   bundler_SackList sacks;
-  if (bundler_TRY(NULL, sacks = bundler_Sacker_load_truck(sacker)) != bundler_RETURNED) {
-    fprintf(stderr, "truck: %s\n", bundler_stopped());
-    close_output();
-    exit(1);
-  }
-
+  exit_if_stopped(bundler_TRY(NULL, sacks = bundler_Sacker_load_truck(sacker)), "truck: ");
   print_sacks_and_free(sacks);
   check_write(fflush(stdout) == 0);  // The truck can't wait for the buffer to fill.
 }
@@ -209,15 +228,18 @@ static const char *begin(Mailing *mailing, const int64_t *limits) {
   const char *bundles_need = "the limits need 1 <= MIN <= MAX";
   const char *sacks_need = "the sack limits need SACK_MIN >= 1 and SACK_MAX >= SACK_MIN + MAX - 1";
   if (mailing->has_sacks) {
-    bundler_SackerOrBadLimitsOrBadSackLimits made =
-        bundler_Sacker_new(limits[0], limits[1], limits[2], limits[3]);
+    bundler_SackerOrBadLimitsOrBadSackLimits made;
+    int status =
+        bundler_TRY(NULL, made = bundler_Sacker_new(limits[0], limits[1], limits[2], limits[3]));
+    exit_if_stopped(status, "");
     if (made.kind == bundler_SackerOrBadLimitsOrBadSackLimits_failed) {
       bool is_for_bundles = made.failed.kind == bundler_BadLimitsOrBadSackLimits_BadLimits;
       return is_for_bundles ? bundles_need : sacks_need;
     }
     mailing->sacker = made.ok;
   } else {
-    bundler_BundlerOrBadLimits made = bundler_Bundler_new(limits[0], limits[1]);
+    bundler_BundlerOrBadLimits made;
+    exit_if_stopped(bundler_TRY(NULL, made = bundler_Bundler_new(limits[0], limits[1])), "");
     if (made.kind == bundler_BundlerOrBadLimits_failed) return bundles_need;
     mailing->bundler = made.ok;
   }
@@ -227,11 +249,16 @@ static const char *begin(Mailing *mailing, const int64_t *limits) {
 
 static void finish(Mailing *mailing) {
   if (!mailing->has_sacks) {
-    print_bundles_and_free(bundler_Bundler_finish((bundler_BundlerTaken){&mailing->bundler}));
+    bundler_BundlerTaken taken = {&mailing->bundler};
+    bundler_BundleList rest;
+    exit_if_stopped(bundler_TRY(NULL, rest = bundler_Bundler_finish(taken)), "finish: ");
+    print_bundles_and_free(rest);
     return;
   }
 
-  bundler_Finished finished = bundler_Sacker_finish((bundler_SackerTaken){&mailing->sacker});
+  bundler_SackerTaken taken = {&mailing->sacker};
+  bundler_Finished finished;
+  exit_if_stopped(bundler_TRY(NULL, finished = bundler_Sacker_finish(taken)), "finish: ");
   print_batch_and_free(finished.rest);
   print_total("ROUTE", &finished.totals.route);
   print_total("TOWN", &finished.totals.town);
