@@ -108,7 +108,7 @@ for line in TRUCK ' \tTRUCK\t ' 'TRUCK\r'; do
   expect_refusal '1 1 1 5' "1 N T A\n$line\nTRUCK 2\n" 1 "line 3: $unreadable" "$bundle$sack"
 done
 
-for line in '' truck TRUC TRUCKS 'TRUCK TRUCK' 'TRUCK N T A' '2 TRUCK' 'TRUCK\000' '\000TRUCK'; do
+for line in truck TRUC TRUCKS 'TRUCK TRUCK' 'TRUCK N T A' '2 TRUCK' 'TRUCK\000' '\000TRUCK'; do
   expect_refusal '1 1 1 5' "1 N T A\n$line\n" 1 "line 2: $unreadable" "$bundle"
 done
 
@@ -123,6 +123,25 @@ Total ROUTE: 1 copy, 1 bundle, 1 sack
 Total TOWN: 0 copies, 0 bundles, 0 sacks
 Total MIXED: 0 copies, 0 bundles, 0 sacks
 END
+
+printf '\n1 N T A\n \t\r\n2 N T A\n3 N T B\n\n' | $dir/mailroom 2 5 2 10 > $dir/printed.txt
+diff - $dir/printed.txt <<'END'
+Bundle 1: ROUTE N/T/A, 2 copies
+  1  2
+Sack 1: ROUTE N/T/A, 1 bundle, 2 copies
+  1
+Bundle 2: MIXED, 1 copy
+  3
+Sack 2: MIXED, 1 bundle, 1 copy
+  2
+Total ROUTE: 2 copies, 1 bundle, 1 sack
+Total TOWN: 0 copies, 0 bundles, 0 sacks
+Total MIXED: 1 copy, 1 bundle, 1 sack
+END
+
+expect_refusal '1 1' '\n\nbad\n' 1 "line 3: $unreadable"
+printf '\n\n' | $dir/mailroom 1 1 > $dir/printed.txt
+test ! -s $dir/printed.txt
 
 # A truck's tags reach the printer while the input is still open.
 rm -f $dir/printer
