@@ -29,8 +29,16 @@ static void read_and_close(FILE *file, char *text, size_t capacity) {
   fclose(file);
 }
 
-// Runs the demo with limits of 1 to `max`. The input has to fit in a pipe.
-static Outcome run(const char *max, const char *input, size_t size, Ending ending) {
+// The demo's arguments. Without sacks, the last two are NULL.
+typedef struct {
+  const char *min, *max, *sack_min, *sack_max;
+} Limits;
+
+static const Limits singly = {"1", "1", NULL, NULL}, loose = {"1", "5", NULL, NULL},
+                    sacked = {"1", "5", "1", "5"};
+
+// The input has to fit in a pipe.
+static Outcome run(Limits limits, const char *input, size_t size, Ending ending) {
   int ends[2];
   FILE *printed = tmpfile(), *error = tmpfile();
   assert(printed && error && pipe(ends) == 0);
@@ -46,7 +54,8 @@ static Outcome run(const char *max, const char *input, size_t size, Ending endin
     dup2(ends[0], STDIN_FILENO);
     dup2(fileno(printed), STDOUT_FILENO);
     dup2(fileno(error), STDERR_FILENO);
-    execl(mailroom, mailroom, "1", max, (char *)NULL);
+    execl(mailroom, mailroom, limits.min, limits.max, limits.sack_min, limits.sack_max,
+          (char *)NULL);
     _exit(127);
   }
 
@@ -76,7 +85,7 @@ static void expect(Outcome outcome, int exit_code, const char *printed, const ch
 static void test_byte_in_word(int byte, int word) {
   char line[] = "111 NNN TTT RRR\n";
   line[4 * word + 1] = (char)byte;
-  Outcome outcome = run("5", line, sizeof line - 1, end_of_file);
+  Outcome outcome = run(loose, line, sizeof line - 1, end_of_file);
 
   bool is_separator = byte == 0 || byte == ' ' || byte == '\t' || byte == '\r' || byte == '\n';
   if (byte == '\n' && word == 3) {
@@ -105,12 +114,43 @@ static void test_failed_reads(void) {
   char printed[1000] = "", error[100];
   snprintf(error, sizeof error, "can't read the labels: %s\n", strerror(EAGAIN));
   for (size_t size = 0, lines = 0; size <= strlen(input); size++) {
-    expect(run("1", input, size, read_error), 1, printed, error);
+    expect(run(singly, input, size, read_error), 1, printed, error);
     if (input[size] == '\n') strcat(printed, bundles[lines++]);
   }
 
   // A file's last line is whole even without a line break.
-  expect(run("1", input, strlen(input) - 1, end_of_file), 0, printed, "");
+  expect(run(singly, input, strlen(input) - 1, end_of_file), 0, printed, "");
+}
+
+// Puts a blank line before each line and after the last, where it needs no line break. That may
+// change nothing but the number of a later line in an error.
+static void test_blank_line_anywhere(Limits limits, const char *blank) {
+  const char *lines = limits.sack_min ? "1 N T A\n2 N T B\nTRUCK\n3 N T B\n"
+                                      : "1 N T A\n2 N T B\n3 N T B\n4 N T C\n";
+  char input[100];
+  Outcome whole = run(limits, lines, strlen(lines), end_of_file);
+  Outcome stopped = run(limits, input, sprintf(input, "%sbad\n", lines), end_of_file);
+  assert(whole.exit_code == 0 && stopped.printed[0]);
+
+  for (int at = 0; at <= (int)strlen(lines); at++) {
+    if (at > 0 && lines[at - 1] != '\n') continue;
+
+    size_t size = sprintf(input, "%.*s%s\n%sbad\n", at, lines, blank, lines + at);
+    expect(run(limits, input, size, end_of_file), 1, stopped.printed,
+           "line 6: expected SUBSCRIBER REGION TOWN ROUTE\n");
+    expect(run(limits, input, size - strlen("bad\n"), end_of_file), 0, whole.printed, "");
+  }
+
+  size_t size = sprintf(input, "%s%s", lines, blank);
+  expect(run(limits, input, size, end_of_file), 0, whole.printed, "");
+}
+
+// Only a space, a tab, a carriage return or a line break leaves a line blank.
+static void test_byte_among_blanks(int byte) {
+  char line[] = {' ', (char)byte, '\t', '\n'};
+  Outcome outcome = run(loose, line, sizeof line, end_of_file);
+  if (byte == ' ' || byte == '\t' || byte == '\r' || byte == '\n') expect(outcome, 0, "", "");
+  else expect(outcome, 1, "", "line 1: expected SUBSCRIBER REGION TOWN ROUTE\n");
 }
 
 int main(int argc, char **argv) {
@@ -118,7 +158,14 @@ int main(int argc, char **argv) {
   mailroom = argv[1];
 
   test_failed_reads();
+  const char *blanks[] = {"", "\r", "\t \r\r "};
+  for (size_t i = 0; i < sizeof blanks / sizeof *blanks; i++) {
+    test_blank_line_anywhere(loose, blanks[i]);
+    test_blank_line_anywhere(sacked, blanks[i]);
+  }
+
   for (int byte = 0; byte < 256; byte++) {
+    test_byte_among_blanks(byte);
     for (int word = 0; word < 4; word++) test_byte_in_word(byte, word);
   }
 }
