@@ -56,6 +56,8 @@
   `Bundle 1000: MIXED, 1,000 copies`.
 - The demo stops at a line that it can't read or mail, and exits with 1. What it has printed stands,
   but the labels that were still waiting aren't printed. A last line needs no line break.
+- The demo skips a line that holds nothing but spaces, tabs and carriage returns, wherever it comes.
+  It counts in the line numbers of error messages. A line with a zero byte is refused.
 - Once a write has failed, the demo writes nothing more and reads no further line. It says
   `can't print the bundles`, and exits with 1. A closed pipe and a file's size limit count as failed
   writes. Output is buffered between trucks, so a failure may not show until the next one.

@@ -48,6 +48,8 @@ call's sacks, each tag above its bundles' numbers. It ends like this:
 With sack limits, a line whose only word is `TRUCK` says that a truck is leaving. The demo prints
 that truck's sacks there and then.
 
+The demo skips blank lines.
+
 If a write fails, the demo stops there, says `can't print the bundles`, and exits with 1. If the
 library runs out of memory, the demo writes out what it has printed, says `out of memory`, and exits
 with 1.
@@ -160,7 +162,8 @@ The rest is only tested:
 - That postal order compares codes byte by byte. Examples and every pair of bytes cover that.
 - The C interface and the demo, under sanitizers. The interface's tests include mailings of a
   million labels, every code of up to two bytes, and calls that stop for a lack of memory. The
-  demo's include every byte in each word of a line, and reads that fail partway through one.
+  demo's include every byte in each word of a line, blank lines in every place, and reads that fail
+  partway through a line.
 - That the demo's output is the beginning of the right printout, whatever fails. A write is failed
   after each byte of a few small mailings, and memory runs out at each of the library's allocations.
 - That sacking keeps no labels and no returned sacks. A million labels are mailed in a 64 KB heap,

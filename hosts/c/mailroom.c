@@ -35,6 +35,9 @@ static bool parse_number(const char *text, uint64_t largest, uint64_t *number) {
 
 static const char blanks[] = " \t\r\n";
 
+// A zero byte isn't blank, since strspn stops there.
+static bool is_blank(const char *line, size_t size) { return strspn(line, blanks) == size; }
+
 // Whether the line's only word is TRUCK.
 static bool is_truck(const char *line, size_t size) {
   const char *word = line + strspn(line, blanks);
@@ -188,8 +191,10 @@ static void load_truck(bundler_Sacker *sacker) {
   check_write(fflush(stdout) == 0);  // The truck can't wait for the buffer to fill.
 }
 
-// Pushes a line's label, or loads its truck. Returns what was wrong, or NULL.
+// Pushes a line's label or loads its truck, if it has one. Returns what was wrong, or NULL.
 static const char *mail_line(Mailing *mailing, char *line, size_t size) {
+  if (is_blank(line, size)) return NULL;
+
   if (mailing->has_sacks && is_truck(line, size)) {
     load_truck(&mailing->sacker);
     return NULL;
