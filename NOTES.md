@@ -1,13 +1,5 @@
 # Notes
 
-## Open questions
-- **May a truck take a sack that's below the sack minimum?** The truck ticket says that a truck
-  closes the open sacks. Rule 12 says that only the final sack may be short, and the ticket neither
-  names that rule nor has a case with a short sack. So rule 12 stands: a truck closes each open sack
-  that has the minimum, and a short one stays open and misses that truck. With bundles of 10 to 50
-  and sacks of 60 to 120, a truck after 60 labels for one route gets nothing, though a bundle of 50
-  is tied. If short sacks should go too, rule 12 needs an exception for trucks.
-
 ## Rules that must always hold
 1. Every label lands in exactly one bundle.
 2. No bundle exceeds the maximum, and none is empty.

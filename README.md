@@ -48,7 +48,9 @@ call's sacks, each tag above its bundles' numbers. It ends like this:
 With sack limits, a line whose only word is `TRUCK` says that a truck is leaving. The demo prints
 that truck's sacks there and then.
 
-The demo skips blank lines.
+The demo skips blank lines. A last line needs no line break, so **the demo can't tell a file that
+was cut short from a whole one.** If the cut is inside the last route code, that copy is mailed to
+the shortened code.
 
 If a write fails, the demo stops there, says `can't print the bundles`, and exits with 1. If the
 library runs out of memory, the demo writes out what it has printed, says `out of memory`, and exits
