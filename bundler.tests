@@ -36,6 +36,46 @@ test "tight limits even out more than the last two bundles" {
   ]
 }
 
+fn route_sizes(min: Int, max: Int, copies: Int) -> List<Int> {
+  var bundler = Bundler.new(min, max), bundles = List<Bundle>()
+  for _ in 0..copies { bundles.append(bundler.push(label_for("N/T/A"))) }
+  (bundles + bundler.finish()).map(bundle => bundle.labels.size)
+}
+
+test "a route's bundles stay full if the last one has the minimum" {
+  expect route_sizes(25, 40, 65) == [40, 25]
+  expect route_sizes(25, 40, 66) == [40, 26]
+  expect route_sizes(25, 40, 105) == [40, 40, 25]
+  expect route_sizes(20, 25, 95) == [25, 25, 25, 20]
+}
+
+test "a route's waiting labels are all evened out if its last bundle would be short" {
+  expect route_sizes(25, 40, 64) == [32, 32]
+  expect route_sizes(10, 50, 55) == [28, 27]
+
+  // The last 70 alone would be tied as 25, 25 and 20.
+  expect route_sizes(20, 25, 94) == [24, 24, 23, 23]
+}
+
+test "a pool's bundles stay full if the last one has the minimum" {
+  (paths, destination) = each(
+    (["N/T/A", "N/T/B", "N/T/C"], "TOWN N/T"),
+    (["N/T/A", "N/U/A", "N/V/A"], "MIXED N"),
+    (["L/T/A", "M/T/A", "N/T/A"], "MIXED"),
+  )
+
+  // The routes have 9, 9 and 7 labels.
+  labels =
+    List.filled_by(25, at => Label { subscriber: u64(at + 1), route: route_at(paths[at / 9]) })
+  var bundler = Bundler.new(10, 15)
+  for label in labels { expect bundler.push(label).is_empty() }
+
+  bundles = bundler.finish()
+  expect bundles.map(bundle => bundle.slip.line().utf8_lossy())
+    == ["Bundle 1: {destination}, 15 copies", "Bundle 2: {destination}, 10 copies"]
+  expect bundles[0].labels == labels[..15] and bundles[1].labels == labels[15..]
+}
+
 test "a route that can't be divided pools only its leftover" {
   expect slips(10, 12, [("N/1/A", 15), ("N/1/B", 8)])
     == ["Bundle 1: ROUTE N/1/A, 12 copies", "Bundle 2: TOWN N/1, 11 copies"]
@@ -351,6 +391,23 @@ test "a short sack misses the truck, and goes on filling" {
   expect loaded(edit sacker).is_empty()
   fill(edit sacker, [("N/T/A", 50)])
   expect loaded(edit sacker) == ["truck closes Sack 1: ROUTE N/T/A, 2 bundles, 100 copies [1, 2]"]
+}
+
+// Returns the tags of a route of 10, which is tied as 6 and 4 only after the truck has left.
+fn tags_for_six_and_four(sack_min: Int, sack_max: Int) -> List<List<u8>> {
+  var sacker = Sacker.new(4, 6, sack_min, sack_max)
+  fill(edit sacker, [("N/T/A", 10)])
+  expect loaded(edit sacker).is_empty()
+
+  rest = sacker.finish().rest
+  expect rest.bundles.map(bundle => bundle.labels.size) == [6, 4]
+  rest.sacks.map(sack => sack.tag.line())
+}
+
+test "a full bundle and a last one of the minimum share a sack if they fit" {
+  expect tags_for_six_and_four(5, 10) == ["Sack 1: ROUTE N/T/A, 2 bundles, 10 copies"]
+  expect tags_for_six_and_four(4, 9)
+    == ["Sack 1: ROUTE N/T/A, 1 bundle, 6 copies", "Sack 2: ROUTE N/T/A, 1 bundle, 4 copies"]
 }
 
 test "a truck takes the filled sacks from between short ones" {
