@@ -113,6 +113,12 @@ pub proof fn steps_add_up(limits: Limits, earlier: Int, held: Int, tied: Int, le
   }
 }
 
+// Whether the copies have to be evened out, because a last bundle after full ones would be short,
+// and they can be divided so that none is.
+pub spec fn Limits.needs_evening(self, copies: Int) -> Bool {
+  0 < copies % @max < @min and @can_divide(copies)
+}
+
 // Whether more copies may still join a run.
 pub type Run = open | ended
 

@@ -67,6 +67,31 @@ pub spec fn end_within(limits: Limits, bundles: [Bundle]) -> Bool {
   }
 }
 
+pub spec fn are_full(limits: Limits, bundles: [Bundle]) -> Bool {
+  every bundle in bundles { bundle.labels.size == limits.max }
+}
+
+// Whether the bundles differ by at most one copy, and the larger come first.
+pub spec fn are_even(bundles: [Bundle]) -> Bool {
+  every later in 0..bundles.size {
+    every earlier in 0..later {
+      0 <= bundles[earlier].labels.size - bundles[later].labels.size <= 1
+    }
+  }
+}
+
+// Whether the bundles that a run ties from its `held` copies are evened out only if one would
+// otherwise be short. If they aren't, they're all full, but for the last of a run that has ended.
+pub spec fn are_sized_rightly(limits: Limits, run: Run, held: Int, bundles: [Bundle]) -> Bool {
+  if run is :open {
+    are_full(limits, bundles)
+  } else if limits.needs_evening(held) {
+    are_even(bundles)
+  } else {
+    bundles.size == 0 or are_full(limits, bundles[..bundles.size - 1])
+  }
+}
+
 // Whether all that's newly pooled in `after` came from `pool`, which then can't be a route's own.
 pub spec fn pools_only_from(pool: Pool, before: [Bundle], after: [Bundle]) -> Bool {
   every route: Route {
@@ -122,6 +147,9 @@ pub fn Bench.tie_ready(edit self, edit pool: Pool, run: Run) {
   claim pools_only_from(old pool, old @stack, @stack)
   claim has_routes_of(old pool.waiting(), pool.waiting())
   claim adds_copies(pool.destination, old pool.labels.size - pool.labels.size, old @stack, @stack)
+
+  // Bundles are evened out only when one would otherwise be short.
+  claim are_sized_rightly(@limits, run, old pool.labels.size, @stack[old @stack.size..])
 
   while @limits.next_size(pool.labels.size, run) is some(copies) {
     decreases pool.labels.size

@@ -36,6 +36,10 @@ fn model_sizes(fewest: Int, most: Int, enough: Int, copies: Int) -> List<Int> {
 
   if left < fewest { return sizes }
 
+  // Full bundles come first, if the last one then has the minimum.
+  full_first = List.filled(left, 1).chunks(most).map(chunk => chunk.size)
+  if full_first.all(size => size >= fewest) { return sizes + full_first }
+
   // Deal the rest like cards.
   var hands = List.filled(left.ceil_div(most), 0)
   for card in 0..left { hands[card % hands.size] += 1 }
@@ -147,6 +151,20 @@ fn check_rules(fewest: Int, most: Int, labels: [Label], bundles: [Bundle]) {
     }
 
     seen.add(destination)
+  }
+
+  for _, run in bundles.group_by(bundle => bundle.slip.destination) {
+    check_evening(fewest, most, run.map(bundle => bundle.labels.size))
+  }
+}
+
+// Takes the sizes of one destination's bundles. Two or more that aren't full have been evened out.
+fn check_evening(fewest: Int, most: Int, sizes: [Int]) {
+  expect sizes.reversed().is_sorted()
+
+  if sizes.filter(size => size < most) is [largest, .., smallest] {
+    expect largest - smallest <= 1
+    expect 0 < sizes.sum() % most < fewest
   }
 }
 
