@@ -23,18 +23,21 @@
 13. Neither sacking nor a truck ever changes a bundle, its number, or the call that returns it.
 14. Whatever fails, the demo's output is the beginning of the right printout, with no hole. It exits
     with 0 only if all of it was written.
+15. Bundles are evened out only when one would otherwise be short. Those that are differ by at most
+    one copy, and the larger come first.
 
 ## Other rules
 - What the regions leave over is pooled across regions.
 - A label is one copy, so a subscriber who takes three is pushed three times.
-- The last bundles are evened out only when one would otherwise be short. With limits of 10 to 50, a
-  route of 55 is tied as 28 and 27, but one of 60 as 50 and 10.
+- When a route or a pool ends, and its waiting labels make full bundles and a last one of at least
+  the minimum, they're tied so, with the full ones first. Otherwise, if they can be divided, they're
+  all evened out. With limits of 20 to 25, a route of 95 is tied as 25, 25, 25 and 20, but one of 94
+  as 24, 24, 23 and 23.
 - Postal order is by region, then town, then route, byte by byte. So `R10` comes before `R2`, and
   numbers need leading zeros.
 - A route that can't be divided still gets as many full bundles as it can fill. Only its last
   labels, fewer than the minimum, are pooled. The same goes for a town's pool and a region's.
-- Each route or pool is tied in as few bundles as the limits allow. Those that are evened out differ
-  by at most one copy, and the larger come first.
+- Each route or pool is tied in as few bundles as the limits allow.
 - Printing order is the order in which bundles become ready. So a town's or a mixed bundle may come
   between two routes, but never among one route's own bundles. When a push ends a route, the
   bundles that this releases come narrowest first, and before any for the new route.

@@ -4,9 +4,9 @@ A library for a mailroom program in C. Push it subscriber labels in postal order
 bundles in printing order, each with a cover slip. It can also put them in tagged sacks, and total
 them for the post office.
 
-Each carrier route is tied in **route** bundles, with the last ones evened out so that none is
-short. What a route can't bundle is pooled into **town** bundles, and what a town can't into
-**mixed** bundles for its region. What the regions leave over goes in the mailing's last mixed
+Each carrier route is tied in **route** bundles, with the last ones evened out if one would
+otherwise be short. What a route can't bundle is pooled into **town** bundles, and what a town can't
+into **mixed** bundles for its region. What the regions leave over goes in the mailing's last mixed
 bundles, which name no region.
 
 A full bundle is returned as soon as it can't cause an undersized leftover. With limits of 10 to 50,

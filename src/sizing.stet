@@ -122,41 +122,87 @@ pub spec fn Limits.needs_evening(self, copies: Int) -> Bool {
 // Whether more copies may still join a run.
 pub type Run = open | ended
 
-// Returns the size of the bundle to tie now from the `held` copies of a run. None means that they
-// have to wait or, if the run has ended, that they're too few for a bundle.
-pub fn Limits.next_size(self, held: Size, run: Run) -> Int? {
-  claim if result is some(size) { @min <= size <= @max and size <= held }
-  claim if run is :ended { (result is none) == (held < @min) }
+// How a run's held copies go into bundles. An open run keeps a reserve. One that has ended fills
+// each bundle up, or else evens them all out.
+pub type Plan = keep_reserve | fill_up | even_out
 
-  // Tying the bundle never spoils a run that can be divided, however many more copies come.
-  claim if result is some(size) and @can_divide(held) { @can_divide(held - size) }
-  claim if result is some(size) and run is :open { @stays_divisible(held, held - size) }
+// Chooses the plan for all of the `held` copies. It can't be chosen anew for each bundle, since the
+// last copies of a run that's being evened out may not need that by themselves.
+pub fn Limits.plan(self, held: Size, run: Run) -> Plan {
+  claim (result is :keep_reserve) == (run is :open)
+  claim (result is :even_out) == (run is :ended and @needs_evening(held))
+  claim @suits(result, held)
 
-  // Nor does it add to the leftover of one that can't.
-  claim if result is some(size) { @least_leftover(held - size) == @least_leftover(held) }
-  claim if result is some(size) and run is :open { @loses_nothing(size, held - size) }
+  if run is :open { return :keep_reserve }
 
-  // An open run gives only full bundles, and holds one back exactly while it has to.
-  claim if run is :open {
-    result == if @must_wait(held) { none } else { @max }
-  }
+  would_be_short = 0 < held % @max < @min
+  if would_be_short and held / held.ceil_div(@max) >= @min { :even_out } else { :fill_up }
+}
 
-  match run {
-    :open => if @can_spare_full_bundle(held) { @max } else { none }
-    :ended => if held >= @min { @closing_size(held) } else { none }
+// Whether the plan leaves no more of the copies over than it has to.
+pub spec fn Limits.suits(self, plan: Plan, held: Int) -> Bool {
+  match plan {
+    :keep_reserve => true
+    :fill_up => not @needs_evening(held)
+    :even_out => @can_divide(held)
   }
 }
 
-// Shares the copies evenly among the fewest bundles. If those would be undersized, full bundles
-// leave the fewest copies to be pooled.
-fn Limits.closing_size(self, held: Size) -> Int {
-  require held >= @min
-  claim @min <= result <= @max and result <= held
-  claim if @can_divide(held) { @can_divide(held - result) }
-  claim @least_leftover(held - result) == @least_leftover(held)
-
+// Whether the fewest bundles for the `held` copies can each have `size` of them, or one fewer.
+pub spec fn Limits.can_follow(self, size: Int, held: Int) -> Bool {
+  opaque
   bundles = held.ceil_div(@max)
-  if held / bundles >= @min { held.ceil_div(bundles) } else { @max }
+  (size - 1) * bundles <= held <= size * bundles
+}
+
+// Whether, after a bundle of `size`, the rest can be even with it and with any that came before.
+pub spec fn Limits.stays_even(self, held: Int, size: Int) -> Bool {
+  @can_follow(size, held - size) and every earlier: Int {
+    if @can_follow(earlier, held) {
+      0 <= earlier - size <= 1 and @can_follow(earlier, held - size)
+    }
+  }
+}
+
+// Returns the size of the bundle to tie now from the `held` copies of a run. None means that they
+// have to wait or, if the run has ended, that they're too few for a bundle.
+pub fn Limits.next_size(self, held: Size, plan: Plan) -> Int? {
+  proved require @suits(plan, held)
+  claim if result is some(size) { @min <= size <= @max and size <= held }
+  claim if result is some(size) { @suits(plan, held - size) }
+  claim if plan is not :keep_reserve { (result is none) == (held < @min) }
+
+  // Tying the bundle never spoils a run that can be divided, however many more copies come.
+  claim if result is some(size) and @can_divide(held) { @can_divide(held - size) }
+  claim if result is some(size) and plan is :keep_reserve { @stays_divisible(held, held - size) }
+
+  // Nor does it add to the leftover of one that can't.
+  claim if result is some(size) { @least_leftover(held - size) == @least_leftover(held) }
+  claim if result is some(size) and plan is :keep_reserve { @loses_nothing(size, held - size) }
+
+  // An open run gives only full bundles, and holds one back exactly while it has to.
+  claim if plan is :keep_reserve {
+    result == if @must_wait(held) { none } else { @max }
+  }
+
+  // One that has ended keeps to its plan.
+  claim if result is some(size) and plan is :fill_up { size == min(held, @max) }
+  claim if result is some(size) and plan is :even_out { @stays_even(held, size) }
+
+  match plan {
+    :keep_reserve => if @can_spare_full_bundle(held) { @max } else { none }
+    :fill_up => if held >= @min { min(held, @max) } else { none }
+    :even_out => if held >= @min { @even_size(held) } else { none }
+  }
+}
+
+// The size of the first bundle, if the copies are shared evenly among the fewest.
+fn Limits.even_size(self, held: Size) -> Int {
+  proved require held >= @min and @can_divide(held)
+  claim @min <= result <= @max and result <= held
+  claim @can_divide(held - result) and @stays_even(held, result)
+
+  held.ceil_div(held.ceil_div(@max))
 }
 
 // Whether a full bundle can go without spoiling the division of the run, wherever that ends.

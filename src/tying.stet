@@ -151,7 +151,8 @@ pub fn Bench.tie_ready(edit self, edit pool: Pool, run: Run) {
   // Bundles are evened out only when one would otherwise be short.
   claim are_sized_rightly(@limits, run, old pool.labels.size, @stack[old @stack.size..])
 
-  while @limits.next_size(pool.labels.size, run) is some(copies) {
+  plan = @limits.plan(pool.labels.size, run)
+  while @limits.next_size(pool.labels.size, plan) is some(copies) {
     decreases pool.labels.size
 
     // Each bundle comes from what was left in the pool,
@@ -163,6 +164,18 @@ pub fn Bench.tie_ready(edit self, edit pool: Pool, run: Run) {
     // No bundle adds to what the pool has to leave over.
     invariant @limits.least_leftover(pool.labels.size)
       == @limits.least_leftover(old pool.labels.size)
+
+    // The bundles so far follow the plan, and what's left can too.
+    invariant @limits.suits(plan, pool.labels.size)
+    invariant @stack.size >= old @stack.size
+    invariant are_sized_rightly(@limits, run, old pool.labels.size, @stack[old @stack.size..])
+    invariant every bundle in @stack[old @stack.size..] {
+      if plan is :even_out {
+        @limits.can_follow(bundle.labels.size, pool.labels.size)
+      } else {
+        bundle.labels.size == @limits.max or pool.labels.size == 0
+      }
+    }
 
     @tie(edit pool, copies)
   }
