@@ -149,6 +149,15 @@ A mailing with sacks gives the same bundles as one without, call by call, but **
 tested.** So with sacks, the first list's other rules rest on that test, including that every label
 lands in exactly one bundle.
 
+Proved for the one step that sizes a route's or a pool's bundles, with sacks or without:
+
+- Until the route or pool ends, it ties only full bundles.
+- At its end, the waiting labels are evened out exactly when they can be divided, and a last bundle
+  after full ones would be short. Then the bundles differ by at most one copy, and the larger come
+  first. Otherwise all but the last are full.
+
+That this adds up to the same rule for each destination of a whole mailing is only tested.
+
 Proved for the printed lines:
 
 - `Slip_line`, `Tag_line` and `Tally_line` always return, worded and escaped as above.
@@ -157,8 +166,9 @@ Proved for the printed lines:
 
 The rest is only tested:
 
-- The printing order, how many bundles there are and their sizes, that labels keep their order, and
-  that a run's last labels are the ones pooled. A slow model checks these, with minimums up to 125.
+- The printing order, how many bundles there are and their exact sizes, that labels keep their
+  order, and that a run's last labels are the ones pooled. A slow model checks these, with minimums
+  up to 125.
 - Which sack each bundle goes in, and which call closes it. A second slow model checks these, with
   trucks and without.
 - That postal order compares codes byte by byte. Examples and every pair of bytes cover that.
