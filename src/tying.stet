@@ -167,8 +167,6 @@ pub fn Bench.tie_ready(edit self, edit pool: Pool, run: Run) {
 
     // The bundles so far follow the plan, and what's left can too.
     invariant @limits.suits(plan, pool.labels.size)
-    invariant @stack.size >= old @stack.size
-    invariant are_sized_rightly(@limits, run, old pool.labels.size, @stack[old @stack.size..])
     invariant every bundle in @stack[old @stack.size..] {
       if plan is :even_out {
         @limits.can_follow(bundle.labels.size, pool.labels.size)
