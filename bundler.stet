@@ -182,7 +182,13 @@ export fn Bundler.push(edit self, label: Label) -> List<Bundle> fails OutOfOrder
   @route_pool.add(label)
   @bench.tie_ready(edit @route_pool, :open)
   prove is_permutation(@held(), before + [label])
-  @bench.collect()
+
+  // Collecting only moves labels from the bench to the result. These steps keep that proof quick.
+  spec uncollected = @held()
+  prove is_permutation(uncollected, old @held() + [label])
+  bundles = @bench.collect()
+  prove labels_in(bundles) + @held() == uncollected
+  bundles
 }
 
 // Ends the mailing, and returns the rest of its bundles, in printing order. This frees the bundler.
