@@ -1,27 +1,10 @@
 #!/bin/sh
-# Tests how the demo stops when something fails under it. It has its own folder, so it can run
-# beside the other scripts.
-set -eu
-
-dir=dist/failures
-stet build --lib c bundler.stet -o $dir
-
-compile() {
-  cc -g -Wall -Wextra -Werror -fsanitize=address,undefined -fno-sanitize-recover=all \
-    -iquote $dir "hosts/c/$1.c" $dir/bundler_rt.c $dir/libbundler.a -pthread -o "$dir/$1"
-}
-
-# Usage: expect_stop MESSAGES COMMAND...
-# The command has to stop by itself, with exit code 1.
-expect_stop() {
-  messages=$1 code=0
-  shift
-  timeout 30 "$@" 2> $dir/error.txt || code=$?
-  printf "$messages\n" | diff - $dir/error.txt >&2
-  test "$code" = 1
-}
-
+# Tests how the demo stops when a write fails, or memory runs out.
+. test/support/common.sh
 compile mailroom
+
+# ---- Writes ----
+
 unprintable="can't print the bundles"
 
 # The output has room for 13 bytes after the first truck's, and the input stays open.
@@ -32,7 +15,7 @@ expect_stop_at_second_truck() {
   mkfifo $dir/labels
   {
     printf '%s N T A\n%s N T A\nTRUCK\n' $(seq 8) > $dir/labels
-    expect_stop "$unprintable" prlimit --fsize=$room $dir/mailroom 2 2 2 4 > $dir/printed.txt
+    expect_stop 1 "$unprintable" prlimit --fsize=$room $dir/mailroom 2 2 2 4 > $dir/printed.txt
   } <> $dir/labels
   printf "${first}Bundle 2: ROU" | diff - $dir/printed.txt
 }
@@ -42,16 +25,29 @@ expect_stop_at_second_truck() {
 (trap '' XFSZ; expect_stop_at_second_truck)
 expect_stop_at_second_truck
 {
-  yes '1 N T A' | expect_stop "$unprintable" $dir/mailroom 1 1
+  yes '1 N T A' | expect_stop 1 "$unprintable" $dir/mailroom 1 1
   echo stopped > $dir/printed.txt
 } | true
 echo stopped | diff - $dir/printed.txt
 
 printf '1 N T A\nbad\n' |
-  expect_stop "line 2: expected SUBSCRIBER REGION TOWN ROUTE\n$unprintable" \
+  expect_stop 1 "line 2: expected SUBSCRIBER REGION TOWN ROUTE\n$unprintable" \
     $dir/mailroom 1 1 > /dev/full
-yes '1 N T A' | expect_stop "$unprintable" $dir/mailroom 1 1 > /dev/full
+yes '1 N T A' | expect_stop 1 "$unprintable" $dir/mailroom 1 1 > /dev/full
 
-# Leaks don't count here, since a call that stops with no heap leaks what it held.
+# ---- Memory ----
+
+# Here malloc refuses a block of over 1 MB, so a push stops when the route's pool outgrows that. The
+# sanitizer's warning goes to a file, and a fault that it finds has an exit code of its own. Leaks
+# don't count here, since a call that stops with no heap leaks what it held, as README.md says.
+(
+  export ASAN_OPTIONS=allocator_may_return_null=1:max_allocation_size_mb=1
+  ASAN_OPTIONS=$ASAN_OPTIONS:log_path=$dir/sanitizer:exitcode=99:detect_leaks=0
+  expect_refusal '1 100000' "$(yes '9 N 1 A' | head -n 20000)" 1 'subscriber 9: out of memory'
+)
+
+# ---- A failure after every byte, and at every allocation ----
+
+# Leaks don't count here either.
 compile failure_tests
 ASAN_OPTIONS=detect_leaks=0 $dir/failure_tests
