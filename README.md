@@ -81,8 +81,8 @@ Include bundler.h, and start from [hosts/c/mailroom.c](hosts/c/mailroom.c).
 - To have that memory freed, give the mailing its own `bundler_Heap`. Then **every** call for it has
   to be inside `bundler_TRY(&heap, …)`, from `new` to each `bundler_drop_…` of a result, or it
   corrupts memory. A call that stops also frees the bundles that earlier calls returned, so print
-  them before the next push. `test_mailing_in_heap` in [hosts/c/tests.c](hosts/c/tests.c) makes
-  these calls.
+  them before the next push. `test_bundler_in_heap` in
+  [memory_tests.c](hosts/c/tests/memory_tests.c) makes these calls.
 - A code or a line that the library returns has a size, and no zero byte after it.
 - Use a bundler from one thread at a time.
 

@@ -49,5 +49,5 @@ yes '1 N T A' | expect_stop 1 "$unprintable" $dir/mailroom 1 1 > /dev/full
 # ---- A failure after every byte, and at every allocation ----
 
 # Leaks don't count here either.
-compile failure_tests
+compile tests/failure_tests
 ASAN_OPTIONS=detect_leaks=0 $dir/failure_tests

@@ -93,5 +93,5 @@ test ! -s $dir/printed.txt
 
 # ---- Every byte in a line, and a blank line or a failed read in every place ----
 
-compile mailroom_tests
-$dir/mailroom_tests $dir/mailroom
+compile tests/input_tests
+$dir/input_tests $dir/mailroom

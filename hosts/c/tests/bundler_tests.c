@@ -1,29 +1,10 @@
-// Tests what only a C caller sees: the structs, who owns the memory, and mailings of a real size.
+// Tests what only a C caller sees of a bundler: the structs, the codes' bytes, and mailings of a
+// real size.
 
-#undef NDEBUG
-#include <assert.h>
-#include <stdio.h>
-#include <stdlib.h>
-#include <string.h>
-
-#include "bundler.h"
-
-static bundler_U8List borrow(const char *text) {
-  return (bundler_U8List){(uint8_t *)text, strlen(text), 0};
-}
-
-static bool same(bundler_U8List a, bundler_U8List b) {
-  return a.size == b.size && memcmp(a.data, b.data, a.size) == 0;
-}
+#include "support.h"
 
 static bool same_route(const bundler_Route *a, const bundler_Route *b) {
   return same(a->region, b->region) && same(a->town, b->town) && same(a->code, b->code);
-}
-
-static bundler_Bundler begin(int64_t min, int64_t max) {
-  bundler_BundlerOrBadLimits made = bundler_Bundler_new(min, max);
-  assert(made.kind == bundler_BundlerOrBadLimits_ok);
-  return made.ok;
 }
 
 // Pushes a label for the nth route, with 4 routes in a town and 4 towns in a region. The codes are
@@ -49,8 +30,6 @@ static bool goes_to(const bundler_Destination *to, const bundler_Route *route) {
   }
   return false;
 }
-
-enum { label_count = 1000000 };
 
 typedef struct {
   int64_t min, max, bundles, copies;
@@ -178,81 +157,12 @@ static void test_bytes_in_codes(uint8_t first, uint8_t second) {
   assert(copies[0] == 2 && copies[1] == 2 && copies[2] == 2);
 }
 
-// Pushes a label until memory runs out, and checks that a mailing beside it is unharmed. The
-// stopped mailing has a heap of its own, so its memory is freed.
-static void test_stopped_mailing(const char *region) {
-  bundler_Bundler other = begin(1, 5);
-  bundler_BundleListOrOutOfOrder pushed = push(&other, 7, 0);
-  bundler_drop_BundleList(&pushed.ok);
-
-  bundler_Heap heap = {.limit = 1 << 20};
-  bundler_BundlerOrBadLimits made;
-  int status = bundler_TRY(&heap, made = bundler_Bundler_new(1, label_count));
-  assert(status == bundler_RETURNED && made.kind == bundler_BundlerOrBadLimits_ok);
-
-  bundler_Label label = {.route = {borrow(region), borrow("1"), borrow("A")}};
-  for (int i = 0; i < label_count && status == bundler_RETURNED; i++) {
-    status = bundler_TRY(&heap, pushed = bundler_Bundler_push(&made.ok, &label));
-  }
-  assert(status == bundler_OUT_OF_MEMORY);
-
-  bundler_BundleList rest = bundler_Bundler_finish((bundler_BundlerTaken){&other});
-  assert(rest.size == 1 && rest.data[0].slip.number == 1 && rest.data[0].labels.size == 1);
-  assert(rest.data[0].labels.data[0].subscriber == 7);
-  bundler_drop_BundleList(&rest);
-}
-
-// Gives a mailing its own heap as README.md says to, with room for a small part of its labels.
-static void test_mailing_in_heap(void) {
-  bundler_Heap heap = {.limit = 1 << 16};
-  bundler_BundlerOrBadLimits made;
-  assert(bundler_TRY(&heap, made = bundler_Bundler_new(3, 5)) == bundler_RETURNED);
-
-  bundler_Label label = {.route = {borrow("N"), borrow("1"), borrow("A")}};
-  size_t bundles = 0;
-  for (int i = 0; i < 10000; i++) {
-    bundler_BundleListOrOutOfOrder pushed;
-    assert(bundler_TRY(&heap, pushed = bundler_Bundler_push(&made.ok, &label)) == bundler_RETURNED);
-    bundles += pushed.ok.size;
-    assert(bundler_TRY(&heap, bundler_drop_BundleList(&pushed.ok)) == bundler_RETURNED);
-  }
-
-  bundler_BundlerTaken taken = {&made.ok};
-  bundler_BundleList rest;
-  assert(bundler_TRY(&heap, rest = bundler_Bundler_finish(taken)) == bundler_RETURNED);
-  assert(bundles + rest.size == 2000);
-  assert(bundler_TRY(&heap, bundler_drop_BundleList(&rest)) == bundler_RETURNED);
-  assert(heap.size == 0);
-}
-
-// A call that stops frees its whole heap, even the bundles that earlier calls returned.
-static void test_stop_frees_returned_bundles(void) {
-  bundler_Heap heap = {.limit = 1 << 16};
-  bundler_BundlerOrBadLimits made;
-  assert(bundler_TRY(&heap, made = bundler_Bundler_new(1, 1)) == bundler_RETURNED);
-
-  bundler_Label label = {.route = {borrow("N"), borrow("1"), borrow("A")}};
-  bundler_BundleListOrOutOfOrder pushed;
-  assert(bundler_TRY(&heap, pushed = bundler_Bundler_push(&made.ok, &label)) == bundler_RETURNED);
-  assert(pushed.ok.size == 1);
-
-  static uint8_t larger_than_heap[1 << 17] = {'B'};
-  label.route.code = (bundler_U8List){larger_than_heap, sizeof larger_than_heap, 0};
-  assert(bundler_TRY(&heap, bundler_Bundler_push(&made.ok, &label)) == bundler_OUT_OF_MEMORY);
-  assert(heap.size == 0);
-  assert(bundler_TRY(&heap, bundler_drop_BundleList(&pushed.ok)) == bundler_HEAP_LOST);
-}
-
 int main(void) {
   test_refusals();
   for (int first = 0; first < 256; first++) {
     for (int second = 0; second < 256; second++) test_bytes_in_codes(first, second);
   }
 
-  test_stopped_mailing("N\xff");
-  test_stopped_mailing("N");
-  test_mailing_in_heap();
-  test_stop_frees_returned_bundles();
   test_large_mailing(10, 50, 400);
   test_large_mailing(10, 12, 6);
 

@@ -18,7 +18,7 @@ static bool is_wording;
 #define bundler_Tally_line(tally) (is_wording = true, bundler_Tally_line(tally))
 
 #define main mailroom_main
-#include "mailroom.c"
+#include "../mailroom.c"
 #undef main
 
 #define count_of(array) (sizeof(array) / sizeof *(array))
