@@ -91,6 +91,18 @@ test "short runs are pooled by town, then by region, then across regions" {
   ]
 }
 
+test "a pooled route may be split between bundles" {
+  paths = List.filled(9, "N/T/A") + List.filled(9, "N/T/B") + List.filled(4, "N/T/C")
+  labels = List.filled_by(22, at => Label { subscriber: u64(at + 1), route: route_at(paths[at]) })
+  var bundler = Bundler.new(10, 15)
+  for label in labels { expect bundler.push(label).is_empty() }
+
+  bundles = bundler.finish()
+  expect bundles.map(bundle => bundle.slip.line())
+    == ["Bundle 1: TOWN N/T, 11 copies", "Bundle 2: TOWN N/T, 11 copies"]
+  expect bundles[0].labels == labels[..11] and bundles[1].labels == labels[11..]
+}
+
 test "the same code in another town or region is another place" {
   expect slips(4, 9, [("N/1/A", 2), ("N/2/A", 2)]) == ["Bundle 1: MIXED N, 4 copies"]
   expect slips(4, 9, [("N/1/A", 2), ("S/1/A", 2)]) == ["Bundle 1: MIXED, 4 copies"]
@@ -276,6 +288,23 @@ test "a place takes the bundles that are passed to it before its own" {
 
   expect batches[9].bundles.map(bundle => bundle.slip.line()) == ["Bundle 3: TOWN N/T, 3 copies"]
   expect sacker.finish().rest.bundles.is_empty()
+}
+
+test "a short last bundle shares a sack if it fits, and otherwise has its own" {
+  runs: List<([u8], Int)> = [("L/T/A", 9), ("M/T/A", 9)]
+  var sacker = Sacker.new(10, 15, 10, 24)
+  fill(edit sacker, runs)
+  rest = sacker.finish().rest
+  expect rest.bundles.map(bundle => bundle.slip.line())
+    == ["Bundle 1: MIXED, 15 copies", "Bundle 2: MIXED, 3 copies"]
+  expect rest.sacks.map(sack => describe("finish", sack))
+    == ["finish closes Sack 1: MIXED, 2 bundles, 18 copies [1, 2]"]
+
+  expect sacked(Sacker.new(10, 15, 1, 15), runs) == [
+    "finish closes Sack 1: MIXED, 1 bundle, 15 copies [1]",
+    "finish closes Sack 2: MIXED, 1 bundle, 3 copies [2]",
+    "route 0, 0, 0; town 0, 0, 0; mixed 18, 2, 2",
+  ]
 }
 
 test "a refused label closes no sack, and a tag's fields have the codes as they were pushed" {

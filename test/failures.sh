@@ -35,6 +35,12 @@ printf '1 N T A\nbad\n' |
     $dir/mailroom 1 1 > /dev/full
 yes '1 N T A' | expect_stop 1 "$unprintable" $dir/mailroom 1 1 > /dev/full
 
+# An output that's closed from the start only matters once there's something to print.
+$dir/mailroom 1 1 < /dev/null >&- 2> $dir/error.txt
+test ! -s $dir/error.txt
+echo '1 N T A' | expect_stop 1 "$unprintable" $dir/mailroom 1 1 >&-
+expect_stop 1 "$unprintable" $dir/mailroom 1 1 1 5 < /dev/null >&-
+
 # ---- Memory ----
 
 # Here malloc refuses a block of over 1 MB, so a push stops when the route's pool outgrows that. The

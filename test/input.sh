@@ -23,10 +23,22 @@ for sack_limits in '6 9' '1 4' '0 10' "$top $top"; do
     'the sack limits need SACK_MIN >= 1 and SACK_MAX >= SACK_MIN + MAX - 1'
 done
 
-expect_refusal '6 5' '' 2 'the limits need 1 <= MIN <= MAX'
-expect_refusal '6 5 6 10' '1 N T A\n' 2 'the limits need 1 <= MIN <= MAX'
+for limits in '6 5' '0 5' '6 5 6 10' '6 5 0 0'; do
+  for input in '' '1 N T A\n'; do
+    expect_refusal "$limits" "$input" 2 'the limits need 1 <= MIN <= MAX'
+  done
+done
 
 # ---- Labels ----
+
+# Any blanks part the words, and a subscriber's number may have leading zeros, or repeat.
+printf '007\tN  T\tA\r\n  7 N T A \n7 N T A\n8 N T A' | $dir/mailroom 2 2 > $dir/printed.txt
+diff - $dir/printed.txt <<'END'
+Bundle 1: ROUTE N/T/A, 2 copies
+  7  7
+Bundle 2: ROUTE N/T/A, 2 copies
+  7  8
+END
 
 expect_refusal '3 5' '1 NH 03301\n' 1 "line 1: $unreadable"
 expect_refusal '3 5' ' -1 NH 03301 C001\n' 1 "line 1: $unreadable"
@@ -36,6 +48,14 @@ expect_refusal '1 5' '1 NH 03301 C001\0002 NH 03301 C001\n' 1 "line 1: $unreadab
 # ---- Postal order ----
 
 expect_refusal '3 5' '1 VT 05401 C002\n2 NH 03301 C001\n' 1 'line 2: out of postal order'
+
+# Digits in a code are only bytes.
+expect_refusal '1 1' '1 N T R10\n2 N T R2\n3 N T R11\n' 1 'line 3: out of postal order' \
+'Bundle 1: ROUTE N/T/R10, 1 copy
+  1
+Bundle 2: ROUTE N/T/R2, 1 copy
+  2
+'
 
 # A mailing that's abandoned prints neither its open sack nor any totals.
 expect_refusal '1 1 1 2' '1 N T B\n2 N T C\n3 N T A\n' 1 'line 3: out of postal order' \

@@ -122,6 +122,15 @@ static void test_failed_reads(void) {
   expect(run(singly, input, strlen(input) - 1, end_of_file), 0, printed, "");
 }
 
+// A read that fails abandons the mailing, so there's no sack and no total.
+static void test_failed_read_with_sacks(void) {
+  const char *input = "1 N T A\n2 N T";
+  char error[100];
+  snprintf(error, sizeof error, "can't read the labels: %s\n", strerror(EAGAIN));
+  Outcome outcome = run((Limits){"1", "1", "1", "5"}, input, strlen(input), read_error);
+  expect(outcome, 1, "Bundle 1: ROUTE N/T/A, 1 copy\n  1\n", error);
+}
+
 // Puts a blank line before each line and after the last, where it needs no line break. That may
 // change nothing but the number of a later line in an error.
 static void test_blank_line_anywhere(Limits limits, const char *blank) {
@@ -158,6 +167,7 @@ int main(int argc, char **argv) {
   mailroom = argv[1];
 
   test_failed_reads();
+  test_failed_read_with_sacks();
   const char *blanks[] = {"", "\r", "\t \r\r "};
   for (size_t i = 0; i < sizeof blanks / sizeof *blanks; i++) {
     test_blank_line_anywhere(loose, blanks[i]);
