@@ -1,10 +1,10 @@
-// Writes a code for a slip's line, so that it can't be misread or split the slip.
+// Writes a code for a slip's or a tag's line, so that it can't be misread or split the line.
 
 pub spec fn has_no_control_byte(line: [u8]) -> Bool {
   every byte in line { byte >= 0x20 and byte != 0x7F }
 }
 
-// How a slip's line spells the code.
+// How a line spells the code.
 pub spec fn spelling(code: [u8]) -> [u8] {
   claim has_no_control_byte(result) and not result.has('/')
 

@@ -1,6 +1,6 @@
 // Decides how large each bundle is. A run is all the copies for one destination, such as a route.
 
-// The fewest and the most copies that the paper wants in a bundle.
+// The fewest and the most copies that the paper wants in a bundle, or in a sack.
 pub data Limits { min: Int, max: Int } where 1 <= min <= max
 
 // Whether the copies can be divided within the limits, as they can if the fewest bundles that would
