@@ -110,13 +110,17 @@ export fn Bundler.new(min: Int, max: Int) -> Bundler fails BadLimits {
 
   // No route comes before this one, so the first label needs no special case.
   route = Route { region: "", town: "", code: "" }
+  route_pool = Pool.new(:route(route))
+  town_pool = Pool.wider_than(route_pool)
+  region_pool = Pool.wider_than(town_pool)
+  last_pool = Pool.wider_than(region_pool)
   Bundler {
     bench: Bench.new(Limits { min, max }),
     route,
-    route_pool: pool_for_route(route),
-    town_pool: pool_for_town(route),
-    region_pool: pool_for_region(route),
-    last_pool: Pool.new(:mixed(none)),
+    route_pool,
+    town_pool,
+    region_pool,
+    last_pool,
   }
 }
 
@@ -228,6 +232,13 @@ export fn Bundler.finish(take self) -> List<Bundle> {
   @bench.collect()
 }
 
+// The narrowest place that hasn't ended, which is the route of the last label that was accepted.
+pub fn Bundler.current_place(self) -> read Destination {
+  claim result == :route(@latest())
+
+  @route_pool.destination
+}
+
 // Closes the pools that `next` lies outside of, and opens its own in their place.
 fn Bundler.move_to(edit self, next: Route) {
   proved require @route < next
@@ -262,28 +273,20 @@ fn Bundler.move_to(edit self, next: Route) {
   leaves_town = leaves_region or next.town != @route.town
 
   @bench.close(edit @route_pool, edit @town_pool)
-  @route_pool = pool_for_route(next)
+  @route_pool = Pool.new(:route(next))
 
   if leaves_town {
     @bench.close(edit @town_pool, edit @region_pool)
-    @town_pool = pool_for_town(next)
+    @town_pool = Pool.wider_than(@route_pool)
   }
 
   if leaves_region {
     @bench.close(edit @region_pool, edit @last_pool)
-    @region_pool = pool_for_region(next)
+    @region_pool = Pool.wider_than(@town_pool)
   }
 
   @route = next
 }
-
-fn pool_for_route(route: Route) -> Pool { Pool.new(:route(route)) }
-
-fn pool_for_town(route: Route) -> Pool {
-  Pool.new(:town(Town { region: route.region, code: route.town }))
-}
-
-fn pool_for_region(route: Route) -> Pool { Pool.new(:mixed(route.region)) }
 
 // The sack minimum is below 1, or the sack maximum is below the sack minimum plus the bundle
 // maximum less 1.
@@ -359,7 +362,7 @@ export fn Sacker.push(edit self, label: Label) -> Batch fails OutOfOrder {
 
   bundles = @bundler.push(label)
   @rack.add_all(bundles)
-  @rack.move_to(@bundler.route_pool.destination)
+  @rack.move_to(@bundler.current_place())
   Batch { bundles, sacks: @rack.collect() }
 }
 

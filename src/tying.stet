@@ -28,6 +28,9 @@ pub spec fn Pool.may_pool(self, route: Route, limits: Limits) -> Bool {
 
 pub fn Pool.new(take destination: Destination) -> Pool { Pool { destination } }
 
+// An empty pool for what `narrower` will leave over.
+pub fn Pool.wider_than(narrower: Pool) -> Pool { Pool.new(narrower.destination.wider()) }
+
 pub fn Pool.add(edit self, take label: Label) {
   proved require @destination.serves(label.route)
 
