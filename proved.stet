@@ -1,6 +1,7 @@
 // States the rules of NOTES.md for a whole mailing. This file is only here for its proofs.
 
-import ./bundler { Batch, Bundler, Finished, Sacker }
+import ./bundler { Bundler }
+import ./sacker { Finished, Sacker }
 import ./src/postal {
   Bundle, Destination, Label, Route, Sack, Town, copies_inside, copies_to, have_true_slips,
   is_pooled, labels_in, have_true_tags, slips_of, times_sacked,

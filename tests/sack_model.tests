@@ -2,7 +2,8 @@
 // their turns in every call. The model says which call closes each sack, and what's in it.
 
 import random
-import /bundler { Batch, Bundler, OutOfOrder, Sacker }
+import /bundler { Bundler, OutOfOrder }
+import /sacker { Batch, Sacker }
 import /src/postal { Bundle, Destination, Label, Route, Sack, Slip, Tag }
 import /src/sizing { Limits }
 import /src/totals { Tally, Totals }
