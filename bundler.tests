@@ -1,15 +1,54 @@
 import ./src/postal { Town }
-import ./tests/helpers { label_for, route_at }
+import ./tests/helpers { Run, label_for, labels_of, one_each, route_at }
 
-// Mails so many copies to each route, and returns the cover slips.
-fn slips(min: Int, max: Int, runs: [([u8], Int)]) -> List<List<u8>> {
-  var bundler = Bundler.new(min, max), bundles = List<Bundle>()
-  for (path, copies) in runs {
-    for _ in 0..copies { bundles.append(bundler.push(label_for(path))) }
-  }
+// What each label's push returns.
+fn pushes(edit bundler: Bundler, labels: [Label]) -> List<List<Bundle>> {
+  labels.map(label => bundler.push(label))
+}
 
-  bundles.append(bundler.finish())
-  bundles.map(bundle => bundle.slip.line())
+// Pushes the labels. None of those calls may return a bundle.
+fn hold(edit bundler: Bundler, labels: [Label]) {
+  expect pushes(edit bundler, labels).all(bundles => bundles.is_empty())
+}
+
+// A whole mailing's bundles.
+fn mailed(min: Int, max: Int, labels: [Label]) -> List<Bundle> {
+  var bundler = Bundler.new(min, max)
+  early = pushes(edit bundler, labels).flat_map(bundles => bundles)
+  early + bundler.finish()
+}
+
+// The same, for a mailing whose bundles all have to come from the finish.
+fn held_to_finish(min: Int, max: Int, labels: [Label]) -> List<Bundle> {
+  var bundler = Bundler.new(min, max)
+  hold(edit bundler, labels)
+  bundler.finish()
+}
+
+fn lines(bundles: [Bundle]) -> List<List<u8>> { bundles.map(bundle => bundle.slip.line()) }
+
+fn slips(min: Int, max: Int, runs: [Run]) -> List<List<u8>> {
+  lines(mailed(min, max, labels_of(runs)))
+}
+
+// ---- Limits ----
+
+test "limits that no bundle could meet are refused" {
+  expect Bundler.new(0, 5) fails BadLimits { min: 0, max: 5 }
+  expect Bundler.new(6, 5) fails BadLimits { min: 6, max: 5 }
+  expect Bundler.new(-2, -1) fails BadLimits { min: -2, max: -1 }
+}
+
+test "the largest limits are accepted" {
+  top = Int.max_value()
+  expect slips(top - 1, top, [("N/1/A", 3)]) == ["Bundle 1: MIXED, 3 copies"]
+  expect slips(1, top, [("N/1/A", 3)]) == ["Bundle 1: ROUTE N/1/A, 3 copies"]
+}
+
+// ---- The sizes of bundles ----
+
+fn route_sizes(min: Int, max: Int, copies: Int) -> List<Int> {
+  mailed(min, max, labels_of([("N/T/A", copies)])).map(bundle => bundle.labels.size)
 }
 
 test "a route's last bundles are evened out" {
@@ -27,12 +66,6 @@ test "tight limits even out more than the last two bundles" {
     "Bundle 3: ROUTE N/1/A, 10 copies",
     "Bundle 4: ROUTE N/1/A, 10 copies",
   ]
-}
-
-fn route_sizes(min: Int, max: Int, copies: Int) -> List<Int> {
-  var bundler = Bundler.new(min, max), bundles = List<Bundle>()
-  for _ in 0..copies { bundles.append(bundler.push(label_for("N/T/A"))) }
-  (bundles + bundler.finish()).map(bundle => bundle.labels.size)
 }
 
 test "a route's bundles stay full if the last one has the minimum" {
@@ -57,17 +90,14 @@ test "a pool's bundles stay full if the last one has the minimum" {
     (["L/T/A", "M/T/A", "N/T/A"], "MIXED"),
   )
 
-  // The routes have 9, 9 and 7 labels.
-  labels =
-    List.filled_by(25, at => Label { subscriber: u64(at + 1), route: route_at(paths[at / 9]) })
-  var bundler = Bundler.new(10, 15)
-  for label in labels { expect bundler.push(label).is_empty() }
-
-  bundles = bundler.finish()
+  labels = labels_of([(paths[0], 9), (paths[1], 9), (paths[2], 7)])
+  bundles = held_to_finish(10, 15, labels)
   expect bundles.map(bundle => bundle.slip.line().utf8_lossy())
     == ["Bundle 1: {destination}, 15 copies", "Bundle 2: {destination}, 10 copies"]
   expect bundles[0].labels == labels[..15] and bundles[1].labels == labels[15..]
 }
+
+// ---- Pooling ----
 
 test "a route that can't be divided pools only its leftover" {
   expect slips(10, 12, [("N/1/A", 15), ("N/1/B", 8)])
@@ -75,7 +105,7 @@ test "a route that can't be divided pools only its leftover" {
 }
 
 test "short runs are pooled by town, then by region, then across regions" {
-  north: List<([u8], Int)> = [("N/1/A", 6), ("N/1/B", 20), ("N/1/C", 6), ("N/2/A", 4), ("N/3/A", 7)]
+  north: List<Run> = [("N/1/A", 6), ("N/1/B", 20), ("N/1/C", 6), ("N/2/A", 4), ("N/3/A", 7)]
   expect slips(10, 20, north + [("S/1/A", 2), ("W/1/A", 3)]) == [
     "Bundle 1: ROUTE N/1/B, 20 copies",
     "Bundle 2: TOWN N/1, 12 copies",
@@ -85,16 +115,48 @@ test "short runs are pooled by town, then by region, then across regions" {
 }
 
 test "a pooled route may be split between bundles" {
-  paths = List.filled(9, "N/T/A") + List.filled(9, "N/T/B") + List.filled(4, "N/T/C")
-  labels = List.filled_by(22, at => Label { subscriber: u64(at + 1), route: route_at(paths[at]) })
-  var bundler = Bundler.new(10, 15)
-  for label in labels { expect bundler.push(label).is_empty() }
-
-  bundles = bundler.finish()
-  expect bundles.map(bundle => bundle.slip.line())
-    == ["Bundle 1: TOWN N/T, 11 copies", "Bundle 2: TOWN N/T, 11 copies"]
+  labels = labels_of([("N/T/A", 9), ("N/T/B", 9), ("N/T/C", 4)])
+  bundles = held_to_finish(10, 15, labels)
+  expect lines(bundles) == ["Bundle 1: TOWN N/T, 11 copies", "Bundle 2: TOWN N/T, 11 copies"]
   expect bundles[0].labels == labels[..11] and bundles[1].labels == labels[11..]
 }
+
+// ---- Which call returns a bundle ----
+
+// Pushes so many copies to a route, and returns the slips that the last push gives. The earlier
+// ones have to give none.
+fn slips_on_last(edit bundler: Bundler, path: [u8], copies: Int) -> List<List<u8>> {
+  hold(edit bundler, labels_of([(path, copies - 1)]))
+  lines(bundler.push(label_for(path)))
+}
+
+test "a bundle is returned by the first push that makes it safe" {
+  var bundler = Bundler.new(10, 50)
+  for at, bundles in pushes(edit bundler, labels_of([("N/1/A", 120)])) {
+    expect bundles.size == if at + 1 is 60 | 110 { 1 } else { 0 }
+  }
+
+  expect bundler.push(label_for("N/1/B")).map(bundle => bundle.labels.size) == [20]
+}
+
+test "a town's bundle goes once its pool has enough, while the town is still open" {
+  // With these limits, a full bundle can go when 8 labels are waiting.
+  var bundler = Bundler.new(3, 5)
+  hold(edit bundler, labels_of([("N/1/A", 2), ("N/1/B", 2), ("N/1/C", 2), ("N/1/D", 2)]))
+  expect slips_on_last(edit bundler, "N/1/E", 1) == ["Bundle 1: TOWN N/1, 5 copies"]
+  expect slips_on_last(edit bundler, "N/1/E", 7) == ["Bundle 2: ROUTE N/1/E, 5 copies"]
+  expect slips_on_last(edit bundler, "N/2/A", 1)
+    == ["Bundle 3: ROUTE N/1/E, 3 copies", "Bundle 4: TOWN N/1, 3 copies"]
+}
+
+test "one push can release bundles from several pools, the narrowest first" {
+  var bundler = Bundler.new(2, 2)
+  hold(edit bundler, labels_of(one_each(["M/1/A", "N/1/A", "N/2/A", "N/2/B"])))
+  expect slips_on_last(edit bundler, "S/1/A", 1)
+    == ["Bundle 1: TOWN N/2, 2 copies", "Bundle 2: MIXED, 2 copies"]
+}
+
+// ---- Codes ----
 
 test "the same code in another town or region is another place" {
   expect slips(4, 9, [("N/1/A", 2), ("N/2/A", 2)]) == ["Bundle 1: MIXED N, 4 copies"]
@@ -108,7 +170,7 @@ test "an empty mailing has no bundles, and empty codes are like any others" {
 }
 
 test "one name in several encodings is several codes" {
-  runs: List<([u8], Int)> = [
+  runs: List<Run> = [
     ("QC/MONTREAL/C001", 1),
     ("QC/MONTR\xC3\x89AL/C001", 1),
     ("QC/MONTR\xC9AL/C001", 1),
@@ -121,13 +183,9 @@ test "one name in several encodings is several codes" {
 }
 
 test "a line break in a code is escaped in the slip's line, and nowhere else" {
-  paths = ["N\r\n/T\x1B/A", "N\r\n/T\x1B/B", "N\r\n/U/A", "N\r\n/V/A"]
-  labels = List.filled_by(4, at => Label { subscriber: u64(at + 1), route: route_at(paths[at]) })
-  var bundler = Bundler.new(2, 5), bundles = List<Bundle>()
-  for label in labels { bundles.append(bundler.push(label)) }
-  bundles.append(bundler.finish())
-
-  expect bundles.map(bundle => bundle.slip.line())
+  labels = labels_of(one_each(["N\r\n/T\x1B/A", "N\r\n/T\x1B/B", "N\r\n/U/A", "N\r\n/V/A"]))
+  bundles = mailed(2, 5, labels)
+  expect lines(bundles)
     == ["Bundle 1: TOWN N%0D%0A/T%1B, 2 copies", "Bundle 2: MIXED N%0D%0A, 2 copies"]
   expect bundles[0].slip.destination == :town(Town { region: "N\r\n", code: "T\x1B" })
   expect bundles[1].slip.destination == :mixed("N\r\n")
@@ -142,44 +200,7 @@ test "a zero byte and other control bytes are escaped, but not a space, a comma 
   ]
 }
 
-test "a bundle is returned by the first push that makes it safe" {
-  var bundler = Bundler.new(10, 50)
-  for pushed in 1..=120 {
-    expect bundler.push(label_for("N/1/A")).size == if pushed is 60 | 110 { 1 } else { 0 }
-  }
-
-  expect bundler.push(label_for("N/1/B")).map(bundle => bundle.labels.size) == [20]
-}
-
-// Pushes so many copies to a route, and returns the slips that the last push gives. The earlier
-// ones have to give none.
-fn slips_on_last(edit bundler: Bundler, path: [u8], copies: Int) -> List<List<u8>> {
-  for _ in 1..copies { expect bundler.push(label_for(path)).is_empty() }
-  bundler.push(label_for(path)).map(bundle => bundle.slip.line())
-}
-
-test "a town's bundle goes once its pool has enough, while the town is still open" {
-  // With these limits, a full bundle can go when 8 labels are waiting.
-  var bundler = Bundler.new(3, 5)
-  for code in ["A", "B", "C", "D"] {
-    expect slips_on_last(edit bundler, "N/1/{code}", 2).is_empty()
-  }
-
-  expect slips_on_last(edit bundler, "N/1/E", 1) == ["Bundle 1: TOWN N/1, 5 copies"]
-  expect slips_on_last(edit bundler, "N/1/E", 7) == ["Bundle 2: ROUTE N/1/E, 5 copies"]
-  expect slips_on_last(edit bundler, "N/2/A", 1)
-    == ["Bundle 3: ROUTE N/1/E, 3 copies", "Bundle 4: TOWN N/1, 3 copies"]
-}
-
-test "one push can release bundles from several pools, the narrowest first" {
-  var bundler = Bundler.new(2, 2)
-  for path in ["M/1/A", "N/1/A", "N/2/A", "N/2/B"] {
-    expect slips_on_last(edit bundler, path, 1).is_empty()
-  }
-
-  expect slips_on_last(edit bundler, "S/1/A", 1)
-    == ["Bundle 1: TOWN N/2, 2 copies", "Bundle 2: MIXED, 2 copies"]
-}
+// ---- Postal order ----
 
 test "a label that's out of order is refused, and the mailing goes on" {
   var bundler = Bundler.new(2, 5)
@@ -205,16 +226,4 @@ test "a refusal gives the latest route's code as it was pushed" {
   bundles = bundler.finish()
   expect bundles.map(bundle => bundle.labels) == [[first, third]]
   expect bundles[0].slip.line() == "Bundle 1: ROUTE N/T/\xFF, 2 copies"
-}
-
-test "limits that no bundle could meet are refused" {
-  expect Bundler.new(0, 5) fails BadLimits { min: 0, max: 5 }
-  expect Bundler.new(6, 5) fails BadLimits { min: 6, max: 5 }
-  expect Bundler.new(-2, -1) fails BadLimits { min: -2, max: -1 }
-}
-
-test "the largest limits are accepted" {
-  top = Int.max_value()
-  expect slips(top - 1, top, [("N/1/A", 3)]) == ["Bundle 1: MIXED, 3 copies"]
-  expect slips(1, top, [("N/1/A", 3)]) == ["Bundle 1: ROUTE N/1/A, 3 copies"]
 }

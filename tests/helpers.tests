@@ -9,3 +9,14 @@ pub fn route_at(path: [u8]) -> Route {
 }
 
 pub fn label_for(path: [u8]) -> Label { Label { subscriber: 7, route: route_at(path) } }
+
+// A route's path, and how many copies go to it.
+pub type Run = ([u8], Int)
+
+// Makes the runs' labels, with subscribers numbered from 1.
+pub fn labels_of(runs: [Run]) -> List<Label> {
+  routes = runs.flat_map(((path, copies)) => List.filled(copies, route_at(path)))
+  List.filled_by(routes.size, at => Label { subscriber: u64(at + 1), route: routes[at] })
+}
+
+pub fn one_each(paths: [[u8]]) -> List<Run> { paths.map(path => (path, 1)) }
