@@ -4,7 +4,7 @@ import ./src/postal {
   Bundle, Destination, Label, Route, copies_inside, copies_to, has_route, have_true_slips,
   is_pooled, labels_in,
 }
-import ./src/sizing { Limits, ending_loses_nothing }
+import ./src/sizing { Limits, ending_later_loses_nothing }
 import ./src/tying { Bench, Pool, are_within, end_within, out_of_bundle_numbers }
 
 // The library is built from this file, so it only has the sacker's calls if this imports them.
@@ -224,9 +224,10 @@ export fn Bundler.finish(take self) -> List<Bundle> {
   @bench.close(edit @route_pool, edit @town_pool)
   @bench.close(edit @town_pool, edit @region_pool)
   @bench.close(edit @region_pool, edit @last_pool)
-  proof ending_loses_nothing(
+  proof ending_later_loses_nothing(
     @limits(),
     copies_to(:mixed(none), @bench.stack),
+    @last_pool.waiting().size,
     @last_pool.waiting().size,
   )
   @bench.close_last(edit @last_pool)

@@ -7,6 +7,9 @@ import ./postal {
 import ./sizing { Limits }
 import ./totals { Totals }
 
+// The bench counts a mailing's bundles in a Size, and stops before their numbers pass this.
+const max_bundles = 1 << 56
+
 // All that an open sack keeps of a bundle.
 data Entry { number: Int, copies: Int }
 
@@ -35,13 +38,12 @@ pub type Rack {
 
   // No sack is too full, and sack numbers can't run out before bundle numbers do.
   claim every sack in @open { sack.is_within(@limits) }
-  claim @most_sacks() <= @slips.size <= 1 << 56
+  claim @most_sacks() <= @slips.size <= max_bundles
 
   // Each open sack has newer bundles than the one before it, and a narrower destination.
   claim every at in 1..@open.size { @open[at - 1].newest() < @open[at].oldest() }
   claim every at in 1..@open.size {
-    @open[at - 1].destination.covers(@open[at].destination)
-      and @open[at - 1].destination != @open[at].destination
+    @open[at - 1].destination.is_wider_than(@open[at].destination)
   }
 
 // Whether a bundle of so many copies can go in any sack that's still short.
@@ -138,7 +140,7 @@ pub fn Rack.new(limits: Limits) -> Rack { Rack { limits } }
 // Sacks the next bundles in printing order. A place's bundles only come in a call that ends the
 // places inside it, and after theirs. So following the slips gives each place its turn.
 pub fn Rack.add_all(edit self, bundles: [Bundle]) {
-  proved require have_true_slips(bundles, @slips.size) and @slips.size + bundles.size <= 1 << 56
+  proved require have_true_slips(bundles, @slips.size) and @slips.size + bundles.size <= max_bundles
   proved require every bundle in bundles { fits(@limits, bundle.slip.copies) }
   claim @slips == old @slips + slips_of(bundles)
   claim every number: Int {
@@ -152,7 +154,7 @@ pub fn Rack.add_all(edit self, bundles: [Bundle]) {
 
 fn Rack.add(edit self, slip: Slip) {
   proved require fits(@limits, slip.copies) and slip.number == @slips.size + 1
-  proved require slip.number <= 1 << 56
+  proved require slip.number <= max_bundles
   claim @slips == old @slips + [slip]
   claim every number: Int {
     @times_held(number) == old @times_held(number) + Int(number == slip.number)

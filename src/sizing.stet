@@ -89,13 +89,6 @@ pub proof fn tying_nothing_loses_nothing(limits: Limits, held: Int) {
   claim limits.loses_nothing(0, held)
 }
 
-pub proof fn ending_loses_nothing(limits: Limits, tied: Int, held: Int) {
-  about limits.loses_nothing(tied, held)
-  claim if limits.loses_nothing(tied, held) {
-    limits.least_leftover(tied + held) == limits.least_leftover(held)
-  }
-}
-
 pub proof fn ending_later_loses_nothing(limits: Limits, tied: Int, held: Int, rest: Int) {
   claim if limits.loses_nothing(tied, held) and rest >= held {
     limits.least_leftover(tied + rest) == limits.least_leftover(rest)

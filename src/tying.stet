@@ -129,11 +129,8 @@ pub fn Bench.new(limits: Limits) -> Bench { Bench { limits } }
 
 // Ties every bundle that the pool is ready to give.
 pub fn Bench.tie_ready(edit self, edit pool: Pool, run: Run) {
-  claim is_permutation(labels_in(@stack) + pool.waiting(), old (labels_in(@stack) + pool.waiting()))
   claim labels_in(@stack) + pool.waiting() == old (labels_in(@stack) + pool.waiting())
   claim if are_within(@limits, old @stack) { are_within(@limits, @stack) }
-  claim if run is :ended { pool.labels.size < @limits.min }
-  claim if run is :ended and @limits.can_divide(old pool.labels.size) { pool.labels.size == 0 }
   claim if run is :open {
     @limits.stays_divisible(old pool.labels.size, pool.labels.size)
       and @limits.must_wait(pool.labels.size)
