@@ -185,7 +185,7 @@ export fn Bundler.push(edit self, label: Label) -> List<Bundle> fails OutOfOrder
   spec before = @held()
 
   @route_pool.add(label)
-  @bench.tie_ready(edit @route_pool, :open)
+  @bench.tie_spare(edit @route_pool)
   prove is_permutation(@held(), before + [label])
 
   // Collecting only moves labels from the bench to the result. These steps keep that proof quick.
@@ -245,6 +245,7 @@ pub fn Bundler.current_place(self) -> read Destination {
 fn Bundler.move_to(edit self, next: Route) {
   proved require @route < next
   claim is_permutation(@held(), old @held())
+  claim @bundles_returned() == old @bundles_returned()
   claim every route: Route {
     if @has_pooled(route) {
       (old self).has_pooled(route) or (route == old @route and not (old self).can_end(route))

@@ -112,21 +112,14 @@ pub spec fn Limits.needs_evening(self, copies: Int) -> Bool {
   0 < copies % @max < @min and @can_divide(copies)
 }
 
-// Whether more copies may still join a run.
-pub type Run = open | ended
-
-// How a run's held copies go into bundles. An open run keeps a reserve. One that has ended fills
-// each bundle up, or else evens them all out.
-pub type Plan = keep_reserve | fill_up | even_out
+// How the held copies of a run that has ended go into bundles.
+pub type Plan = fill_up | even_out
 
 // Chooses the plan for all of the `held` copies. It can't be chosen anew for each bundle, since the
 // last copies of a run that's being evened out may not need that by themselves.
-pub fn Limits.plan(self, held: Size, run: Run) -> Plan {
-  claim (result is :keep_reserve) == (run is :open)
-  claim (result is :even_out) == (run is :ended and @needs_evening(held))
+pub fn Limits.plan(self, held: Size) -> Plan {
+  claim (result is :even_out) == @needs_evening(held)
   claim @suits(result, held)
-
-  if run is :open { return :keep_reserve }
 
   would_be_short = 0 < held % @max < @min
   if would_be_short and held / held.ceil_div(@max) >= @min { :even_out } else { :fill_up }
@@ -135,7 +128,6 @@ pub fn Limits.plan(self, held: Size, run: Run) -> Plan {
 // Whether the plan leaves no more of the copies over than it has to.
 pub spec fn Limits.suits(self, plan: Plan, held: Int) -> Bool {
   match plan {
-    :keep_reserve => true
     :fill_up => not @needs_evening(held)
     :even_out => @can_divide(held)
   }
@@ -157,35 +149,27 @@ pub spec fn Limits.stays_even(self, held: Int, size: Int) -> Bool {
   }
 }
 
-// Returns the size of the bundle to tie now from the `held` copies of a run. None means that they
-// have to wait or, if the run has ended, that they're too few for a bundle.
+// Returns the size of the next bundle from the `held` copies of a run that has ended, or none if
+// they're too few for one.
 pub fn Limits.next_size(self, held: Size, plan: Plan) -> Int? {
   proved require @suits(plan, held)
+  claim (result is none) == (held < @min)
   claim if result is some(size) { @min <= size <= @max and size <= held }
-  claim if result is some(size) { @suits(plan, held - size) }
-  claim if plan is not :keep_reserve { (result is none) == (held < @min) }
 
-  // Tying the bundle never spoils a run that can be divided, however many more copies come.
+  // Tying the bundle never spoils a run that can be divided, or adds to another's leftover.
   claim if result is some(size) and @can_divide(held) { @can_divide(held - size) }
-  claim if result is some(size) and plan is :keep_reserve { @stays_divisible(held, held - size) }
-
-  // Nor does it add to the leftover of one that can't.
   claim if result is some(size) { @least_leftover(held - size) == @least_leftover(held) }
-  claim if result is some(size) and plan is :keep_reserve { @loses_nothing(size, held - size) }
 
-  // An open run gives only full bundles, and holds one back exactly while it has to.
-  claim if plan is :keep_reserve {
-    result == if @must_wait(held) { none } else { @max }
-  }
-
-  // One that has ended keeps to its plan.
+  // It keeps to the plan, and the rest can too.
   claim if result is some(size) and plan is :fill_up { size == min(held, @max) }
   claim if result is some(size) and plan is :even_out { @stays_even(held, size) }
+  claim if result is some(size) { @suits(plan, held - size) }
+
+  if held < @min { return none }
 
   match plan {
-    :keep_reserve => if @can_spare_full_bundle(held) { @max } else { none }
-    :fill_up => if held >= @min { min(held, @max) } else { none }
-    :even_out => if held >= @min { @even_size(held) } else { none }
+    :fill_up => min(held, @max)
+    :even_out => @even_size(held)
   }
 }
 
@@ -198,8 +182,9 @@ fn Limits.even_size(self, held: Size) -> Int {
   held.ceil_div(held.ceil_div(@max))
 }
 
-// Whether a full bundle can go without spoiling the division of the run, wherever that ends.
-fn Limits.can_spare_full_bundle(self, held: Size) -> Bool {
+// Whether a run that's still open can give a full bundle without spoiling its division, wherever it
+// ends.
+pub fn Limits.can_spare_full_bundle(self, held: Size) -> Bool {
   // The reserve is large enough, and no larger than it has to be.
   claim if result {
     @stays_divisible(held, held - @max)

@@ -1,29 +1,27 @@
 const usual = Limits { min: 10, max: 50 }
 const tight = Limits { min: 10, max: 12 }
 
-fn Limits.first_size(self, held: Size, run: Run) -> Int? { @next_size(held, @plan(held, run)) }
+fn Limits.first_size(self, held: Size) -> Int? { @next_size(held, @plan(held)) }
 
 test "an open run waits until what's left could take up any leftover" {
-  expect usual.first_size(59, :open) is none
-  expect usual.first_size(60, :open) == 50
-  expect tight.first_size(61, :open) is none
-  expect tight.first_size(62, :open) == 12
+  expect not usual.can_spare_full_bundle(59) and usual.can_spare_full_bundle(60)
+  expect not tight.can_spare_full_bundle(61) and tight.can_spare_full_bundle(62)
 }
 
 test "an ended run is shared evenly if it has to be and can be, and otherwise fills a bundle" {
-  expect usual.first_size(9, :ended) is none
-  expect usual.first_size(10, :ended) == 10
-  expect usual.first_size(55, :ended) == 28
-  expect tight.first_size(22, :ended) == 12
-  expect tight.first_size(31, :ended) == 11
-  expect tight.first_size(19, :ended) == 12
+  expect usual.first_size(9) is none
+  expect usual.first_size(10) == 10
+  expect usual.first_size(55) == 28
+  expect tight.first_size(22) == 12
+  expect tight.first_size(31) == 11
+  expect tight.first_size(19) == 12
 }
 
 test "the largest limits don't overflow" {
   top = Int.max_value()
   limits = Limits { min: each(1, 2, top - 1, top), max: top }
-  expect limits.first_size(1000, :open) is none
-  expect limits.first_size(1000, :ended) == if limits.min <= 2 { 1000 } else { none }
+  expect not limits.can_spare_full_bundle(1000)
+  expect limits.first_size(1000) == if limits.min <= 2 { 1000 } else { none }
 }
 
 fn divides(limits: Limits, copies: Int) -> Bool {
@@ -48,7 +46,7 @@ test "a full bundle is held back exactly when tying it could be regretted" {
     for fewest in 1..=most {
       limits = Limits { min: fewest, max: most }
       for held in most..100 {
-        expect (limits.first_size(held, :open) is none) == could_regret_full_bundle(limits, held)
+        expect limits.can_spare_full_bundle(held) != could_regret_full_bundle(limits, held)
       }
     }
   }

@@ -4,7 +4,7 @@ import ./postal {
   Bundle, Destination, Label, Route, Slip, copies_inside, copies_to, has_route, have_true_slips,
   is_pooled, labels_in,
 }
-import ./sizing { Limits, Run }
+import ./sizing { Limits }
 
 // The labels that are waiting for a bundle to one destination, oldest first.
 pub type Pool { pub readonly destination: Destination, labels: Deque<Label> = Deque() }
@@ -83,12 +83,10 @@ pub spec fn are_even(bundles: [Bundle]) -> Bool {
   }
 }
 
-// Whether the bundles that a run ties from its `held` copies are evened out only if one would
-// otherwise be short. If they aren't, they're all full, but for the last of a run that has ended.
-pub spec fn are_sized_rightly(limits: Limits, run: Run, held: Int, bundles: [Bundle]) -> Bool {
-  if run is :open {
-    are_full(limits, bundles)
-  } else if limits.needs_evening(held) {
+// Whether the bundles that end a run of `held` copies are evened out only if one would otherwise be
+// short. If they aren't, all but the last are full.
+pub spec fn are_sized_rightly(limits: Limits, held: Int, bundles: [Bundle]) -> Bool {
+  if limits.needs_evening(held) {
     are_even(bundles)
   } else {
     bundles.size == 0 or are_full(limits, bundles[..bundles.size - 1])
@@ -127,31 +125,46 @@ pub spec fn has_routes_of(labels: [Label], others: [Label]) -> Bool {
 
 pub fn Bench.new(limits: Limits) -> Bench { Bench { limits } }
 
-// Ties every bundle that the pool is ready to give.
-pub fn Bench.tie_ready(edit self, edit pool: Pool, run: Run) {
+// Ties the full bundles that a pool can spare while its run is still open.
+pub fn Bench.tie_spare(edit self, edit pool: Pool) {
   claim labels_in(@stack) + pool.waiting() == old (labels_in(@stack) + pool.waiting())
-  claim if are_within(@limits, old @stack) { are_within(@limits, @stack) }
-  claim if run is :open {
-    @limits.stays_divisible(old pool.labels.size, pool.labels.size)
-      and @limits.must_wait(pool.labels.size)
-  }
-
-  claim if run is :ended {
-    pool.labels.size == @limits.least_leftover(old pool.labels.size)
-  }
-
-  claim if run is :open {
-    @limits.loses_nothing(old pool.labels.size - pool.labels.size, pool.labels.size)
-  }
-
   claim pools_only_from(old pool, old @stack, @stack)
   claim has_routes_of(old pool.waiting(), pool.waiting())
   claim adds_copies(pool.destination, old pool.labels.size - pool.labels.size, old @stack, @stack)
+  claim if are_within(@limits, old @stack) { are_within(@limits, @stack) }
+  claim are_full(@limits, @stack[old @stack.size..])
+
+  // What stays has a reason to wait, and what went can't spoil the run, wherever that ends.
+  claim @limits.must_wait(pool.labels.size)
+  claim @limits.stays_divisible(old pool.labels.size, pool.labels.size)
+  claim @limits.loses_nothing(old pool.labels.size - pool.labels.size, pool.labels.size)
+
+  while @limits.can_spare_full_bundle(pool.labels.size) {
+    decreases pool.labels.size
+
+    // Each bundle comes from what was left in the pool,
+    invariant pools_only_from(old pool, old @stack, @stack)
+
+    // and all that's left was there from the start.
+    invariant has_routes_of(old pool.waiting(), pool.waiting())
+
+    @tie(edit pool, @limits.max)
+  }
+}
+
+// Ties all that it can of a pool whose run has ended.
+fn Bench.tie_rest(edit self, edit pool: Pool) {
+  claim labels_in(@stack) + pool.waiting() == old (labels_in(@stack) + pool.waiting())
+  claim pools_only_from(old pool, old @stack, @stack)
+  claim has_routes_of(old pool.waiting(), pool.waiting())
+  claim adds_copies(pool.destination, old pool.labels.size - pool.labels.size, old @stack, @stack)
+  claim if are_within(@limits, old @stack) { are_within(@limits, @stack) }
+  claim pool.labels.size == @limits.least_leftover(old pool.labels.size)
 
   // Bundles are evened out only when one would otherwise be short.
-  claim are_sized_rightly(@limits, run, old pool.labels.size, @stack[old @stack.size..])
+  claim are_sized_rightly(@limits, old pool.labels.size, @stack[old @stack.size..])
 
-  plan = @limits.plan(pool.labels.size, run)
+  plan = @limits.plan(pool.labels.size)
   while @limits.next_size(pool.labels.size, plan) is some(copies) {
     decreases pool.labels.size
 
@@ -216,9 +229,9 @@ pub fn Bench.close(edit self, edit pool: Pool, edit wider: Pool) {
           + (if place.covers(wider.destination) { to_wider } else { 0 })
   }
 
-  @tie_ready(edit pool, :ended)
+  @tie_rest(edit pool)
   pool.empty_into(edit wider)
-  @tie_ready(edit wider, :open)
+  @tie_spare(edit wider)
 }
 
 // Ends the run of the widest pool, whose leftover has nowhere to go but a short bundle.
@@ -232,7 +245,7 @@ pub fn Bench.close_last(edit self, edit pool: Pool) {
     are_within(@limits, @stack)
   }
 
-  @tie_ready(edit pool, :ended)
+  @tie_rest(edit pool)
   if not pool.labels.is_empty() { @tie(edit pool, pool.labels.size) }
 }
 

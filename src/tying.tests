@@ -15,9 +15,16 @@ fn subscribers(bundles: [Bundle]) -> List<List<u64>> {
 
 test "an open pool gives its oldest labels, and keeps a reserve" {
   var bench = Bench.new(Limits { min: 2, max: 3 }), pool = pool_of(:mixed("N"), 1, 7)
-  bench.tie_ready(edit pool, :open)
+  bench.tie_spare(edit pool)
   expect subscribers(bench.collect()) == [[1, 2, 3]]
   expect pool.labels.size == 4 and bench.collect().is_empty()
+}
+
+test "an open pool gives just a full bundle when it first can" {
+  (most, held) = each((50, 60), (12, 62))
+  var bench = Bench.new(Limits { min: 10, max: most }), pool = pool_of(:mixed("N"), 1, u64(held))
+  bench.tie_spare(edit pool)
+  expect bench.collect().map(bundle => bundle.labels.size) == [most]
 }
 
 test "a closed pool's leftover joins the wider pool, and may release a bundle there" {
