@@ -6,25 +6,11 @@ import ./postal {
 }
 import ./sizing { Limits }
 
+part specs/tying
+
 // The labels that are waiting for a bundle to one destination, oldest first.
 pub type Pool { pub readonly destination: Destination, labels: Deque<Label> = Deque() }
   claim every label in @waiting() { @destination.serves(label.route) }
-
-pub spec fn Pool.waiting(self) -> [Label] { @labels.items() }
-
-pub spec fn Pool.waiting_for(self, place: Destination) -> Int {
-  if place == @destination { @waiting().size } else { 0 }
-}
-
-pub spec fn Pool.waiting_inside(self, place: Destination) -> Int {
-  if place.covers(@destination) { @waiting().size } else { 0 }
-}
-
-// Whether closing this pool could leave one of the route's labels outside a route bundle.
-pub spec fn Pool.may_pool(self, route: Route, limits: Limits) -> Bool {
-  has_route(@waiting(), route)
-    and not (@destination is :route(_) and limits.can_divide(@waiting().size))
-}
 
 pub fn Pool.new(take destination: Destination) -> Pool { Pool { destination } }
 
@@ -58,81 +44,19 @@ pub type Bench {
   claim have_true_slips(@stack, @collected)
   claim every method { @limits == old @limits }
 
-pub spec fn are_within(limits: Limits, bundles: [Bundle]) -> Bool {
-  every bundle in bundles { limits.min <= bundle.labels.size <= limits.max }
-}
-
-// Like `are_within`, but the last bundle may be short if it's mixed.
-pub spec fn end_within(limits: Limits, bundles: [Bundle]) -> Bool {
-  every at, bundle in bundles {
-    may_be_short = at == bundles.size - 1 and bundle.slip.destination is :mixed(_)
-    (if may_be_short { 1 } else { limits.min }) <= bundle.labels.size <= limits.max
-  }
-}
-
-pub spec fn are_full(limits: Limits, bundles: [Bundle]) -> Bool {
-  every bundle in bundles { bundle.labels.size == limits.max }
-}
-
-// Whether the bundles differ by at most one copy, and the larger come first.
-pub spec fn are_even(bundles: [Bundle]) -> Bool {
-  every later in 0..bundles.size {
-    every earlier in 0..later {
-      0 <= bundles[earlier].labels.size - bundles[later].labels.size <= 1
-    }
-  }
-}
-
-// Whether the bundles that end a run of `held` copies are evened out only if one would otherwise be
-// short. If they aren't, all but the last are full.
-pub spec fn are_sized_rightly(limits: Limits, held: Int, bundles: [Bundle]) -> Bool {
-  if limits.needs_evening(held) {
-    are_even(bundles)
-  } else {
-    bundles.size == 0 or are_full(limits, bundles[..bundles.size - 1])
-  }
-}
-
-// Whether all that's newly pooled in `after` came from `pool`, which then can't be a route's own.
-pub spec fn pools_only_from(pool: Pool, before: [Bundle], after: [Bundle]) -> Bool {
-  every route: Route {
-    if is_pooled(route, after) and not is_pooled(route, before) {
-      pool.destination is not :route(_) and has_route(pool.waiting(), route)
-    }
-  }
-}
-
-// Whether the bundles that `after` adds to `before` have so many copies, all for `destination`.
-pub spec fn adds_copies(
-  destination: Destination,
-  copies: Int,
-  before: [Bundle],
-  after: [Bundle],
-) -> Bool {
-  every place: Destination {
-    to_place = if place == destination { copies } else { 0 }
-    inside_place = if place.covers(destination) { copies } else { 0 }
-    copies_to(place, after) == copies_to(place, before) + to_place
-      and copies_inside(place, after) == copies_inside(place, before) + inside_place
-  }
-}
-
-pub spec fn has_routes_of(labels: [Label], others: [Label]) -> Bool {
-  every route: Route {
-    if has_route(others, route) { has_route(labels, route) }
-  }
-}
-
 pub fn Bench.new(limits: Limits) -> Bench { Bench { limits } }
 
 // Ties the full bundles that a pool can spare while its run is still open.
 pub fn Bench.tie_spare(edit self, edit pool: Pool) {
+  // The oldest labels move into bundles for the pool's own destination, and none is lost.
   claim labels_in(@stack) + pool.waiting() == old (labels_in(@stack) + pool.waiting())
   claim pools_only_from(old pool, old @stack, @stack)
   claim has_routes_of(old pool.waiting(), pool.waiting())
   claim adds_copies(pool.destination, old pool.labels.size - pool.labels.size, old @stack, @stack)
-  claim if are_within(@limits, old @stack) { are_within(@limits, @stack) }
+
+  // The new bundles are full, and the earlier ones stay within the limits.
   claim are_full(@limits, @stack[old @stack.size..])
+  claim if are_within(@limits, old @stack) { are_within(@limits, @stack) }
 
   // What stays has a reason to wait, and what went can't spoil the run, wherever that ends.
   claim @limits.must_wait(pool.labels.size)
@@ -154,10 +78,13 @@ pub fn Bench.tie_spare(edit self, edit pool: Pool) {
 
 // Ties all that it can of a pool whose run has ended.
 fn Bench.tie_rest(edit self, edit pool: Pool) {
+  // The oldest labels move into bundles for the pool's own destination, and none is lost.
   claim labels_in(@stack) + pool.waiting() == old (labels_in(@stack) + pool.waiting())
   claim pools_only_from(old pool, old @stack, @stack)
   claim has_routes_of(old pool.waiting(), pool.waiting())
   claim adds_copies(pool.destination, old pool.labels.size - pool.labels.size, old @stack, @stack)
+
+  // Bundles within the limits take as many of the labels as they can.
   claim if are_within(@limits, old @stack) { are_within(@limits, @stack) }
   claim pool.labels.size == @limits.least_leftover(old pool.labels.size)
 
