@@ -1,8 +1,10 @@
 # Newspaper Bundle Former
 
-A library for a mailroom program in C. Push it subscriber labels in postal order, and it returns
-bundles in printing order, each with a cover slip. It can also put them in tagged sacks, and total
-them for the post office.
+Mailed newspapers cost less to deliver when they're tied in bundles for a single carrier route. This
+library forms those bundles for a mailroom program in C. You give it the fewest and the most copies
+that a bundle may have, and push it subscriber labels in postal order. It returns bundles in
+printing order, each with a cover slip. It can also put them in tagged sacks, and total them for the
+post office.
 
 Each carrier route is tied in **route** bundles, with the last ones evened out if one would
 otherwise be short. What a route can't bundle is pooled into **town** bundles, and what a town can't
@@ -10,16 +12,33 @@ into **mixed** bundles for its region. What the regions leave over goes in the m
 bundles, which name no region.
 
 A full bundle is returned as soon as it can't cause an undersized leftover. With limits of 10 to 50,
-that's when 60 labels are waiting for its destination. Closer limits need a longer look ahead.
-NOTES.md has the finer rules.
+that's when 60 labels are waiting for its destination. Closer limits need a longer look ahead, and
+ones such as 999 to 1000 can hold a whole route in memory. [NOTES.md](NOTES.md) has the finer rules.
 
 ## Try it
 
+The demo, `mailroom`, reads labels from standard input and prints their bundles. Build the library
+and the demo from the project's top folder:
+
     stet release bundler.stet --lib c -o out
     cc -O2 -iquote out hosts/c/mailroom.c out/bundler_rt.c out/libbundler.a -pthread -o out/mailroom
+
+Each line of input is one label, as four words with spaces or tabs between them:
+
+    SUBSCRIBER REGION TOWN ROUTE
+
+The subscriber is a number from 0 to 2^64 - 1, and the other three are codes, as in
+`101 NH 03301 C001`. A label is one copy, so a subscriber who takes three needs three.
+
+Labels have to come in postal order, which is by region, then town, then route. Codes compare byte
+by byte, as 0 to 255, and a code comes before any longer one that begins with it. So `R10` comes
+before `R2`, and numbers need leading zeros.
+
+This ties the 14 labels of [hosts/c/labels.txt](hosts/c/labels.txt) in bundles of 3 to 5:
+
     out/mailroom 3 5 < hosts/c/labels.txt
 
-That ties 14 labels in bundles of 3 to 5, and prints each slip above its subscribers' numbers:
+It prints each slip above its subscribers' numbers:
 
     Bundle 1: ROUTE NH/03301/C001, 4 copies
       101  102  103  104
@@ -32,9 +51,23 @@ That ties 14 labels in bundles of 3 to 5, and prints each slip above its subscri
     Bundle 5: MIXED, 1 copy
       114
 
-`out/mailroom 3 5 6 10` also fills sacks of 6 to 10 copies. After each call's bundles it prints that
-call's sacks, each tag above its bundles' numbers. It ends like this:
+With two more limits, it also fills sacks, here of 6 to 10 copies:
 
+    out/mailroom 3 5 6 10 < hosts/c/labels.txt
+
+After the bundles that each label releases, it prints the sacks that have closed, each tag above its
+bundles' numbers:
+
+    Bundle 1: ROUTE NH/03301/C001, 4 copies
+      101  102  103  104
+    Bundle 2: ROUTE NH/03301/C001, 3 copies
+      105  106  107
+    Sack 1: ROUTE NH/03301/C001, 2 bundles, 7 copies
+      1  2
+    Bundle 3: TOWN NH/03301, 3 copies
+      108  109  110
+    Bundle 4: MIXED NH, 3 copies
+      111  112  113
     Sack 2: MIXED NH, 2 bundles, 6 copies
       3  4
     Bundle 5: MIXED, 1 copy
@@ -45,20 +78,28 @@ call's sacks, each tag above its bundles' numbers. It ends like this:
     Total TOWN: 3 copies, 1 bundle, 0 sacks
     Total MIXED: 4 copies, 2 bundles, 2 sacks
 
-With sack limits, a line whose only word is `TRUCK` says that a truck is leaving. The demo prints
-that truck's sacks there and then.
+The totals count copies and bundles by their slips, whatever sack they're in, and sacks by their
+tags. Mixed includes those with a region and those without.
+
+With sack limits, a line whose only word is `TRUCK`, in capitals, says that a truck is leaving. The
+demo prints that truck's sacks, and flushes its output, before it reads on.
 
 The demo skips blank lines. A last line needs no line break, so **the demo can't tell a file that
 was cut short from a whole one.** If the cut is inside the last route code, that copy is mailed to
 the shortened code.
 
-If a write fails, the demo stops there, says `can't print the bundles`, and exits with 1. If the
-library runs out of memory, the demo writes out what it has printed, says `out of memory`, and exits
-with 1.
+The demo exits with 0 once it has printed the whole mailing, and with 2 if its arguments are bad. It
+stops early, and exits with 1, in these cases:
+
+- A line can't be read, or is out of postal order. The demo says why. What it has printed stands,
+  but the waiting labels, the open sacks and the totals aren't printed.
+- A write fails. The demo writes and reads nothing more, and says `can't print the bundles`.
+- The library runs out of memory. The demo writes out what it has printed, and says `out of memory`.
 
 ## Calling it from C
 
-Include bundler.h, and start from [hosts/c/mailroom.c](hosts/c/mailroom.c).
+Include out/bundler.h, and start from `mail_in_bundles` in [hosts/c/mailroom.c](hosts/c/mailroom.c),
+which makes these calls in order.
 
 | Call | What it does | Free its result with |
 |-|-|-|
@@ -67,9 +108,8 @@ Include bundler.h, and start from [hosts/c/mailroom.c](hosts/c/mailroom.c).
 | `bundler_Bundler_finish((bundler_BundlerTaken){&bundler})` | Returns the remaining bundles, and frees the bundler. | `bundler_drop_BundleList` |
 | `bundler_Slip_line(&slip)` | Words a slip as above. For a layout of your own, read the slip's fields. | `bundler_drop_U8List` |
 
-- A label is one copy. It has your own subscriber number, and codes for its region, town and route.
-  Sort by those three codes. Bytes compare as 0 to 255, and a code comes before any longer one that
-  begins with it.
+- A label has your own subscriber number, and codes for its region, town and route. If it's out of
+  postal order, it's refused and changes nothing, so the mailing can go on.
 - A code is a `bundler_U8List`: any run of bytes, in any encoding, even with a zero byte. Leave its
   `capacity` 0. Nothing is converted, so one name in two encodings is two codes.
 - In a slip's line, a code's `/`, `%`, 0x00 to 0x1F and 0x7F are each written as `%` and two capital
@@ -89,8 +129,10 @@ Include bundler.h, and start from [hosts/c/mailroom.c](hosts/c/mailroom.c).
 ### With sacks
 
 Use a `bundler_Sacker` in place of the bundler. It gives the same bundles, and the points above hold
-for it too. Each bundle goes in a sack for its slip's destination. If a route, a town or a region
-ends with too few copies in its sack, those bundles pass to the next wider place's.
+for it too. `mail_in_sacks` in the demo makes its calls.
+
+Each bundle goes in a sack for its slip's destination. If a route, a town or a region ends with too
+few copies in its sack, those bundles pass to the next wider place's.
 
 | Call | What it does | Free its result with |
 |-|-|-|
@@ -103,89 +145,51 @@ ends with too few copies in its sack, those bundles pass to the next wider place
 
 A truck may leave at any time before the finish, and as often as you like. It ties no bundle and
 ends no place, so the next label may be for the same route. **A sack that's below the sack minimum
-stays open, and misses the truck,** since only a mailing's final sack may be short.
+stays open, and misses the truck,** since only a mailing's final sack may be short. Labels that are
+still waiting for a bundle miss it too.
 
 Sacking keeps a number and a count for each bundle in an open sack, and only totals for the rest.
 
 ## What's proved, and what's tested
 
-[proved.stet](proved.stet) states the rules for a whole mailing. The proofs cover any limits, any
-labels and codes of any bytes.
-
-Proved for a mailing **without sacks**:
-
-- Every call ends, and none panics.
-- It's refused exactly when the limits are bad or the labels are out of order. A refused label
-  changes nothing.
-- Every label lands in exactly one bundle.
-- No bundle exceeds the maximum, and none is empty.
-- A route whose copies can be divided within the limits is never pooled.
-- Only the final bundle may fall below the minimum, and then it's a mixed one. Even that one is
-  short only if what the regions left over can't be divided within the limits.
-- Slips are numbered from 1 in printing order. Each has its bundle's count, and a destination that
-  includes every label in the bundle.
-- Each route, town and region bundles as many of the labels that reach it as the limits allow. It
-  passes on fewer than the minimum.
-- A full bundle is held back only while tying it could leave an undersized leftover.
-- Once a push has left a route, a town or a region behind, all of its bundles have been returned.
-
-Proved for a mailing **with sacks**, however many trucks leave, and whenever they do:
-
-- Every call ends. None panics, unless bundle numbers pass 2^56 or a total of copies reaches 2^63.
-- It's refused exactly when the bundle or sack limits are bad, or the labels are out of order. A
-  refused label changes nothing.
-- Every bundle lands in exactly one sack.
-- No sack exceeds the sack maximum, and none is empty. Only the final sack may fall below the sack
-  minimum, and then it's a mixed one with no region.
-- Slips are numbered, counted and addressed rightly, as above.
-- Tags are numbered from 1. Each has its sack's counts of bundles and copies, and a destination that
-  includes every bundle's. A sack lists its bundles in ascending order.
-- The totals agree with the slips and tags.
-- A truck gets the bundles of every open sack that has the minimum, and leaves the short ones as
-  they were. Its sacks come narrowest first.
-- A truck ties no bundle, and leaves the waiting labels as they were.
+A rule that's proved holds for any limits, any labels, codes of any bytes, and trucks that leave at
+any time. [proved.stet](proved.stet) states the rules for a whole mailing. `stet prove` checks the
+proofs, and `stet test --scripts` runs the tests.
 
 A mailing with sacks gives the same bundles as one without, call by call, but **that's only
-tested.** So with sacks, the first list's other rules rest on that test, including that every label
-lands in exactly one bundle.
+tested.** So with sacks, each rule that's marked "Proved without sacks" rests on that test.
 
-Proved for the one step that sizes a route's or a pool's bundles, with sacks or without:
+| Rule | How it's checked |
+|-|-|
+| Every call ends. None panics, unless bundle numbers pass 2^56 or a sacked mailing's total of copies reaches 2^63. | Proved |
+| A mailing is refused exactly when its limits are bad or its labels are out of order. A refused label changes nothing. | Proved |
+| Postal order compares codes byte by byte. | Only tested |
+| Slips are numbered from 1 in printing order. Each has its bundle's count, and a destination that includes every label in the bundle. | Proved |
+| Every label lands in exactly one bundle. | Proved without sacks |
+| No bundle exceeds the maximum, and none is empty. | Proved without sacks |
+| A route whose copies can be divided within the limits is never pooled. | Proved without sacks |
+| Only the final bundle may fall below the minimum, and then it's a mixed one. Even that one is short only if what the regions left over can't be divided. | Proved without sacks |
+| Each route, town and region bundles as many of the labels that reach it as the limits allow. It passes on fewer than the minimum. | Proved without sacks |
+| A full bundle is held back only while tying it could leave an undersized leftover. Once a push has left a route, a town or a region behind, all of its bundles have been returned. | Proved without sacks |
+| A route or a pool ties only full bundles until it ends. Its waiting labels are then evened out exactly when they can be divided and a last bundle would be short. If so, the bundles differ by at most one copy, and the larger come first. If not, all but the last are full. | Proved for each step that ties bundles, and only tested for a whole mailing |
+| The printing order, the number of bundles and their exact sizes are as NOTES.md says. Labels keep their order, and a route's or a pool's last labels are the ones that it passes on. | Only tested |
+| Every bundle lands in exactly one sack. | Proved |
+| No sack exceeds the sack maximum, and none is empty. Only the final sack may fall below the sack minimum, and then it's a mixed one with no region. | Proved |
+| Tags are numbered from 1. Each has its sack's counts of bundles and copies, and a destination that includes every bundle's. A sack lists its bundles in ascending order. The totals agree with the slips and tags. | Proved |
+| A truck gets the bundles of every open sack that has the minimum, narrowest first. It ties no bundle, and leaves the short sacks and the waiting labels as they were. | Proved |
+| Each bundle goes in the sack that NOTES.md says, and each sack is closed by the call that it says. | Only tested |
+| Sacking keeps no labels and no returned sacks. | Only tested |
+| A slip's, a tag's and a tally's line are worded and escaped as above. A slip's or a tag's never holds a byte below 0x20, or 0x7F. Slips for different destinations never have the same line. | Proved |
+| The C interface passes a code's bytes through unchanged, and frees memory as above. | Only tested |
+| The demo reads and prints as above. Whatever fails, its output is the beginning of the right printout. | Only tested |
 
-- Until the route or pool ends, it ties only full bundles.
-- At its end, the waiting labels are evened out exactly when they can be divided, and a last bundle
-  after full ones would be short. Then the bundles differ by at most one copy, and the larger come
-  first. Otherwise all but the last are full.
+The proofs begin inside the C interface, so pointers and sizes are taken on trust. They assume that
+memory doesn't run out, and they don't limit time or memory. They cover a whole mailing of up to
+2^48 labels. Beyond that, each call is still proved to end, and to panic only as the table says.
 
-That this adds up to the same rule for each destination of a whole mailing is only tested.
-
-Proved for the printed lines:
-
-- `Slip_line`, `Tag_line` and `Tally_line` always return, worded and escaped as above.
-- A slip's or a tag's line never holds a byte below 0x20, or 0x7F.
-- Slips for different destinations never have the same line, whatever their numbers and counts.
-
-The rest is only tested:
-
-- The printing order, how many bundles there are and their exact sizes, that labels keep their
-  order, and that a run's last labels are the ones pooled. A slow model checks these, with minimums
-  up to 125.
-- Which sack each bundle goes in, and which call closes it. A second slow model checks these, with
-  trucks and without.
-- That postal order compares codes byte by byte. Examples and every pair of bytes cover that.
-- The C interface and the demo, under sanitizers. The interface's tests include mailings of a
-  million labels, every code of up to two bytes, and calls that stop for a lack of memory. The
-  demo's include every byte in each word of a line, blank lines in every place, and reads that fail
-  partway through a line.
-- That the demo's output is the beginning of the right printout, whatever fails. A write is failed
-  after each byte of a few small mailings, and memory runs out at each of the library's allocations.
-- That sacking keeps no labels and no returned sacks. A million labels are mailed in a 64 KB heap,
-  with trucks and without.
-
-Where the proofs stop:
-
-- They begin inside the C interface. That it passes a code's bytes through unchanged is only tested,
-  and pointers and sizes are taken on trust.
-- They assume that memory doesn't run out, and don't limit time or memory. Close limits, such as 999
-  to 1000, can hold a whole route.
-- They cover a whole mailing of up to 2^48 labels. Beyond that, each call without sacks is still
-  proved to end, and panics only if bundle numbers pass 2^56.
+The tests compare every call with two slow models: one of bundling, with minimums up to 125, and one
+of sacking, with trucks and without. The C interface and the demo are tested under sanitizers. Those
+tests mail a million labels, also in a heap of 64 KB, and try every code of up to two bytes. They
+give the demo every byte in each word of a line, blank lines in every place, and reads that fail
+partway through a line. In a few small mailings, they fail a write after each byte, and run out of
+memory at each of the library's allocations.
