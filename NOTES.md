@@ -27,67 +27,43 @@
     one copy, and the larger come first.
 
 ## Other rules
-- What the regions leave over is pooled across regions.
-- A label is one copy, so a subscriber who takes three is pushed three times.
-- When a route or a pool ends, and its waiting labels make full bundles and a last one of at least
-  the minimum, they're tied so, with the full ones first. Otherwise, if they can be divided, they're
-  all evened out. With limits of 20 to 25, a route of 95 is tied as 25, 25, 25 and 20, but one of 94
-  as 24, 24, 23 and 23.
-- Postal order is by region, then town, then route, byte by byte. So `R10` comes before `R2`, and
-  numbers need leading zeros.
-- A route that can't be divided still gets as many full bundles as it can fill. Only its last
-  labels, fewer than the minimum, are pooled. The same goes for a town's pool and a region's.
-- Each route or pool is tied in as few bundles as the limits allow.
+
+### Bundles
+- Each route or pool is tied in as few bundles as the limits allow, with the full ones first. If it
+  has to be evened out, all of its waiting labels are. With limits of 20 to 25, a route of 95 is
+  tied as 25, 25, 25 and 20, but one of 94 as 24, 24, 23 and 23.
+- A route or a pool that can't be divided ties as many full bundles as it can fill, and passes on
+  its last labels. A pooled route may be split between bundles.
+- Labels keep the order that they were pushed in, within a bundle and within a route, so a carrier's
+  walking order survives.
 - Printing order is the order in which bundles become ready. So a town's or a mixed bundle may come
   between two routes, but never among one route's own bundles. When a push ends a route, the
   bundles that this releases come narrowest first, and before any for the new route.
-- Labels keep the order that they were pushed in, within a bundle and within a route, so a carrier's
-  walking order survives.
-- A pooled route may be split between bundles.
-- Codes mean nothing to the library. An empty one is a code like any other, and the same route code
-  in two towns names two routes, as the same town code in two regions names two towns.
-- Subscriber numbers aren't checked, and may repeat.
-- A slip's line writes its count with commas, and its bundle number without, as in
+- Subscriber numbers aren't checked, and codes mean nothing to the library. An empty code is like
+  any other. The same code in two towns names two routes, and in two regions two towns.
+- A line writes its counts with commas, and a bundle's or a sack's number without, as in
   `Bundle 1000: MIXED, 1,000 copies`.
-- The demo stops at a line that it can't read or mail, and exits with 1. What it has printed stands,
-  but the labels that were still waiting aren't printed. A last line needs no line break.
-- The demo skips a line that holds nothing but spaces, tabs and carriage returns, wherever it comes.
-  It counts in the line numbers of error messages. A line with a zero byte is refused.
-- Once a write has failed, the demo writes nothing more and reads no further line. It says
-  `can't print the bundles`, and exits with 1. A closed pipe and a file's size limit count as failed
-  writes. Output is buffered between trucks, so a failure may not show until the next one.
-- If a call to the library runs out of memory, the demo writes out what it has printed, says
-  `out of memory`, and exits with 1. For a push, a truck or the finish, that comes after
-  `subscriber 9: ` (with the label's number), `truck: ` or `finish: `. For any other call, such as
-  one that words a slip, it stands alone.
-- If the demo stops for another reason and its output can't be written either, it says both, in that
-  order.
-- Sack limits are in copies. They're refused unless the sack minimum is at least 1, and the sack
-  maximum is at least the sack minimum plus the bundle maximum less 1. If the bundle limits are bad
-  too, the refusal is for those.
-- The current route, town and region each have an open sack, and so does the whole mailing. A bundle
-  goes whole into the one for its slip's destination. If it would take that sack over the maximum,
-  the sack is closed first. One that's exactly full stays open until then, or until its place ends
-  or a truck leaves.
+
+### Sacks
+- The current route, town and region each have an open sack, and so does the whole mailing. If a
+  bundle would take its sack over the maximum, the sack is closed first. One that's exactly full
+  stays open until then, or until its place ends or a truck leaves.
 - A place ends when a push leaves it, or at the finish. Its sack is closed if it has the minimum.
-  Otherwise its bundles pass to the next wider place's sack, one at a time and oldest first. The
-  whole mailing's last sack is closed even if it's short.
+  Otherwise its bundles pass on one at a time, oldest first. The whole mailing's last sack is closed
+  even if it's short.
 - Within a call, the places take turns: route, town, region, mailing. Each takes the bundles passed
-  to it, then its own new ones, and then ends, if it's ending. A bundle for the new route comes last.
-- A truck may leave at any time before the finish. It closes each open sack that has the minimum,
-  narrowest first. A short sack keeps its bundles, and doesn't hold back a wider one.
-- A truck ties no bundle and ends no place, so postal order goes on from the last label accepted. A
-  place whose sack has left begins another with its next bundle, and that one needs the minimum too.
-- A sack is returned by the call that closes it. Sacks are numbered from 1 as they close, and list
-  their bundles' numbers in ascending order.
-- Sacking keeps no labels, and only totals for the sacks that it has returned. A refused label
-  changes no sack or total.
-- A tag's line writes its destination, its number and its counts as a slip's does.
-- In the totals, copies and bundles count by their slips, whatever sack they're in, and sacks by
-  their tags. Mixed includes those with a region and those without.
-- The demo prints totals only for a finished mailing, even an empty one. If it stops at a line, the
-  sacks that were still open aren't printed.
-- The demo's usage line names the sack limits, unless it was given exactly two arguments.
-- With sack limits, the demo takes a line whose only word is `TRUCK`, in capitals, as a truck. It
-  prints that truck's sacks, and flushes its output, before it reads on. The line counts in the line
-  numbers of error messages. Without sack limits, it's a line that can't be read.
+  to it, then its own new ones, and then ends, if it's ending. A bundle for the new route comes
+  last. Sacks are numbered as they close.
+- A place whose sack has left on a truck begins another with its next bundle, and that one needs the
+  minimum too.
+
+### The demo
+- A carriage return counts as a space. A line with a zero byte can't be read, and nor can `TRUCK`
+  without sack limits. Blank lines and trucks count in the line numbers of error messages.
+- A closed pipe and a file's size limit count as failed writes. Output is buffered between trucks,
+  so a failure may not show until the next one. If the demo stops for another reason and its output
+  can't be written either, it says both, in that order.
+- For a push, a truck or the finish, `out of memory` comes after `subscriber 9: ` (with the label's
+  number), `truck: ` or `finish: `. For any other call, it stands alone.
+- With sack limits, even an empty mailing prints its totals.
+- The usage line names the sack limits, unless the demo was given exactly two arguments.
